@@ -1,0 +1,202 @@
+// Reads what's written on an envelope.
+//
+//   address = recipient { "," ( links | ["not"] recipient ) }
+//   phrase  = "(" phrase ")" | [article] head { "'s" head } links
+//   head    = { adjective | rank } noun [ "of" phrase ]
+//   links   = { ["and"] ["not"] link [phrase] | "and" phrase }
+//
+// A link describes the noun just before it. After "and", it describes the same noun as the last
+// link did. After a comma, it describes the recipient.
+import ./description { Description, Quality, Rank }
+import ./vocabulary { Link }
+
+// This also bounds how deep a description can nest.
+pub const max_words = 200
+
+pub data Address { text: Text, description: Description }
+
+pub type Complaint =
+  | blank
+  | too_long
+  | house_number
+  | personal_name
+  | whose(noun: Text)
+  | cannot_read(noun: Text)  // It's addressed to a dog or a landmark.
+  | lost_at(word: Text)
+  | unfinished(last_word: Text)
+
+pub fn read(text: Str) -> Address {
+  words = split_words(text)
+  if words.is_empty() { fail Complaint.blank }
+  if words.size > max_words { fail Complaint.too_long }
+
+  var reader = Reader { words }
+  description = reader.address()
+  Address { text: join_words(reader.words), description }
+}
+
+// Commas, parentheses and "'s" count as words. Other punctuation is passed over, so that a
+// description can be pasted from a letter with its brackets.
+pub fn split_words(text: Str) -> List<Text> {
+  var spaced = text.lower_ascii().replace("’", "'").replace("'s", " 's")
+  for mark in [",", "(", ")"] { spaced = spaced.replace(mark, " {mark} ") }
+  for mark in ["[", "]", "\"", "“", "”", ".", "!", "?", "-"] { spaced = spaced.replace(mark, " ") }
+  spaced.words().map(word => "{word}")
+}
+
+fn join_words(words: [Text]) -> Text {
+  words.join(" ").replace(" 's", "'s").replace(" ,", ",").replace("( ", "(").replace(" )", ")")
+}
+
+type Reader { words: List<Text>, at: Size = 0 }
+
+// A phrase that has been read, and the position of the noun that it's about.
+type Reading { description: Description, noun: Quality, noun_at: Size }
+
+// A noun with the words before it. Its ranks wait until the rest of the phrase has been read, since
+// "the loudest terrier past the pug" needn't be the loudest terrier of all.
+type Head { reading: Reading, ranks: List<Rank> }
+
+fn Reader.peek(self) -> Str {
+  if @at < @words.size { @words[@at] } else { "" }
+}
+
+fn Reader.eat(edit self, word: Str) -> Bool {
+  if @peek() != word { return false }
+  @at += 1
+  true
+}
+
+fn Reader.skip_filler(edit self) {
+  while vocabulary.is_filler(@peek()) { @at += 1 }
+}
+
+// Says what's wrong with the next word.
+fn Reader.complaint(self) -> Complaint {
+  word = @peek()
+  if word.is_empty() { return :unfinished(@words[@words.size - 1]) }
+  if vocabulary.is_house_number(word) { return :house_number }
+  if vocabulary.is_name(word) { :personal_name } else { :lost_at(word) }
+}
+
+fn Reader.address(edit self) -> Description {
+  var described = @recipient()
+  while @eat(",") {
+    _ = @eat("and")
+    @skip_filler()
+    if @is_at_link() {
+      described = @links(described)
+    } else if @eat("not") {
+      described = :both(described, :denied(@recipient()))
+    } else {
+      described = :both(described, @recipient())
+    }
+  }
+
+  if @at < @words.size { fail @complaint() }
+  described
+}
+
+// A letter to a house or a door is for whoever lives there.
+fn Reader.recipient(edit self) -> Description {
+  reading = @phrase()
+  match reading.noun {
+    :kind(:house | :door) => :placed(:at, reading.description)
+    :kind(:person) | :role(_) | :sex(_) => reading.description
+    else => fail Complaint.cannot_read(@words[reading.noun_at])
+  }
+}
+
+fn Reader.phrase(edit self) -> Reading {
+  if @eat("(") {
+    inner = @phrase()
+    if not @eat(")") { fail @complaint() }
+    return inner
+  }
+
+  if vocabulary.is_article(@peek()) { @at += 1 }
+  var head = @head(none)
+  while @eat("'s") { head = @head(@finish(head).description) }
+  head.reading.description = @links(head.reading.description)
+  @finish(head)
+}
+
+fn Reader.finish(self, head: Head) -> Reading {
+  var reading = head.reading
+  for rank in head.ranks { reading.description = :most(rank, reading.description) }
+  reading
+}
+
+// In "the baker's dog", the baker is the owner.
+fn Reader.head(edit self, take owner: Description?) -> Head {
+  var qualities = List<Quality>(), ranks = List<Rank>()
+  loop {
+    if vocabulary.adjective(@peek()) is some(quality) {
+      qualities.push(quality)
+    } else if vocabulary.rank(@peek()) is some(rank) {
+      ranks.push(rank)
+    } else {
+      break
+    }
+
+    @at += 1
+  }
+
+  noun_at = @at
+  noun = vocabulary.noun(@peek()) else fail @complaint()
+  relation = vocabulary.relative(@peek())
+  @at += 1
+
+  var description = Description.quality(noun)
+  for quality in qualities { description = :both(description, :quality(quality)) }
+  if owner is none and @eat("of") { owner = @phrase().description }
+  if owner is some(anchor) {
+    description = :both(description, :placed(relation else :at, anchor))
+  } else if relation is not none {
+    fail Complaint.whose(@words[noun_at])
+  }
+
+  Head { reading: Reading { description, noun, noun_at }, ranks }
+}
+
+fn Reader.is_at_link(self) -> Bool {
+  from = if @peek() == "not" { @at + 1 } else { @at }
+  vocabulary.leading_link(@words[from..]) is not none
+}
+
+// Adds the links that come next to a description.
+fn Reader.links(edit self, take subject: Description) -> Description {
+  var goals = List<Description>(), last: (Link, Bool)? = none
+  loop {
+    start = @at
+    is_joined = last is not none and @eat("and")
+    @skip_filler()
+    if @is_at_link() {
+      is_denied = @eat("not")
+      (link, size) = vocabulary.leading_link(@words[@at..]) else panic("a link was just seen")
+      if is_denied and link is :nearest { fail @complaint() }
+      @at += size
+      last = (link, is_denied)
+    } else if @at == start {
+      break
+    } else if not is_joined or last is some((:side(_), _)) {
+      fail @complaint()
+    }
+
+    (link, is_denied) = last else panic("there's a new link, or the last one is repeated")
+    condition: Description = match link {
+      :placed(relation) => :placed(relation, @phrase().description)
+      :without => :denied(:placed(:at, @phrase().description))
+      :side(side) => :quality(:side(side))
+      :nearest => {
+        goals.push(@phrase().description)
+        continue
+      }
+    }
+
+    subject = :both(subject, if is_denied { :denied(condition) } else { condition })
+  }
+
+  for goal in goals { subject = :nearest(goal, subject) }
+  subject
+}

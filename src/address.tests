@@ -1,0 +1,93 @@
+import ./sample
+
+// Returns the first names of those who fit on the sample street.
+fn who(text: Str) -> Text {
+  description.residents(sample.lane(), read(text).description).map(one => one.name.name).join(" ")
+}
+
+test "the spec's envelope, and its title" {
+  expect who("the widow opposite the house with the loudest terrier") == ""
+  expect who("the widow opposite the house with the quietest terrier") == "cora"
+  expect who("the baker opposite the house with the loudest terrier") == "percy"
+  expect who("The House Past the Spaniel.") == "edith"
+}
+
+test "only the residents have to be counted, and not the terriers" {
+  expect who("the widow opposite the terrier") == "cora"
+  expect who("the person opposite the terrier") == "cora percy"
+}
+
+test "a letter to a house or a door is for whoever lives there" {
+  expect who("the house before the spaniel") == "agnes ned"
+  expect who("the purple door") == "hester"
+  expect who("the yellow house on the east side") == "ida"
+}
+
+test "a link describes the last noun, unless there's an and, a comma or parentheses" {
+  expect who("the widow opposite the dog with a red door") == "cora ida"
+  expect who("the widow opposite the dog and with a red door") == ""
+  expect who("the widow opposite the dog and with a blue door") == "cora"
+  expect who("the widow opposite the house with a dog, with a yellow door") == "ida"
+  expect who("the widow opposite (the house with a dog) with a yellow door") == "ida"
+  expect who("the widow opposite the house with a red door and a pug") == "ida"
+}
+
+test "a rank is taken after its links, and before a comma" {
+  expect who("the oldest widow with a dog") == "agnes"
+  expect who("the oldest widow, with a dog") == ""
+  expect who("the owner of the loudest dog on the west side") == "percy"
+  expect who("the oldest person nearest the church") == "agnes"
+}
+
+test "owners and neighbors" {
+  expect who("the spaniel's owner") == "percy"
+  expect who("the loudest terrier’s owner's oldest neighbour") == "cora"
+  expect who("the neighbor of the pug") == "edith magnus"
+  expect who("the house opposite the gardener's dog") == "ida"
+  expect who("the widow's housemate") == "ned"
+}
+
+test "denials, fillers and clauses" {
+  expect who("the widow without a dog") == "cora ida"
+  expect who("the doctor who has no terrier") == "june"
+  expect who("the sailor who is not next door to the church") == "magnus"
+  expect who("the house before the spaniel, who is a man") == "ned"
+  expect who("the baker, not the freckled baker, and not a woman") == "silas"
+  expect who("whoever lives two doors past the spaniel") == "wilf"
+}
+
+test "an address is tidied" {
+  expect read(" [The  baker's NEIGHBOR] ,next-door to ( the pug ).").text
+    == "the baker's neighbor, next door to (the pug)"
+}
+
+test "what can't be read is refused, with the reason" {
+  expect read(" . ") fails :blank
+  expect read("number 4") fails :house_number
+  expect read("the third house") fails :house_number
+  expect read("Agnes Thrupp") fails :personal_name
+  expect read("the neighbor") fails :whose("neighbor")
+  expect read("the loudest terrier") fails :cannot_read("terrier")
+  expect read("the widow who lives near the pug") fails :lost_at("near")
+  expect read("the widow on the west side and the pug") fails :lost_at("the")
+  expect read("the widow not nearest the pug") fails :lost_at("nearest")
+  expect read("the widow opposite") fails :unfinished("opposite")
+  expect read("the widow opposite (the pug") fails :unfinished("pug")
+}
+
+test "the longest address is read, and a longer one isn't" {
+  expect who("the beekeeper" + " opposite the door".repeat(66)) == "hester"
+  expect read("the old beekeeper" + " opposite the door".repeat(66)) fails :too_long
+  expect read("(".repeat(200)) fails :unfinished("(")
+}
+
+const pieces: List<Text> = [
+  "the", "widow", "house", "terrier", "neighbor", "of", "'s", "loudest", "red", "opposite", "with",
+  "not", "and", ",", "(", ")", "nearest", "on the west side", "who", "without", "é",
+]
+
+test "any jumble is refused, or reads the same once it's tidied" (jumble: List<u8>) {
+  text = "the man " + jumble.map(n => pieces[Int(n) % pieces.size]).join(" ")
+  first = read(text) catch _ { return }
+  expect read(first.text) == first
+}
