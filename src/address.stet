@@ -116,14 +116,14 @@ fn Reader.phrase(edit self) -> Reading {
 
   if vocabulary.is_article(@peek()) { @at += 1 }
   var head = @head(none)
-  while @eat("'s") { head = @head(@finish(head).description) }
+  while @eat("'s") { head = @head(head.finish().description) }
   head.reading.description = @links(head.reading.description)
-  @finish(head)
+  head.finish()
 }
 
-fn Reader.finish(self, head: Head) -> Reading {
-  var reading = head.reading
-  for rank in head.ranks { reading.description = :most(rank, reading.description) }
+fn Head.finish(take self) -> Reading {
+  var reading = take @reading
+  for rank in @ranks { reading.description = :most(rank, reading.description) }
   reading
 }
 

@@ -214,11 +214,14 @@ fn is_shortest(walk: Int, rivals: [Thing], goals: [Thing]) -> Bool {
 
 // Returns the residents whom a description fits.
 pub fn residents(today: Street, description: Description) -> List<Person> {
-  claim every person: Person {
-    result.has(person)
-      == (today.people.has(person) and fits(things_on(today), :person(person), description))
-  }
+  claim result
+    == today.people.filter(person => fits(things_on(today), :person(person), description))
 
   fitting = select(things_on(today), description)
+  prove every person in today.people { things_on(today).has(:person(person)) }
+  prove every person in today.people {
+    fitting.has(:person(person)) == fits(things_on(today), :person(person), description)
+  }
+
   today.people.filter(person => fitting.has(:person(person)))
 }

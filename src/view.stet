@@ -1,7 +1,33 @@
 // Lays out text for the terminal.
 import ./street { Person, Plot, Street }
 
+const line_width = 78
 const column_width = 36
+
+// Breaks a paragraph into lines, each of which begins with the margin. A description in square
+// brackets is kept on one line, so that it can be copied.
+pub fn wrap(paragraph: Str, margin: Str = "") -> List<Text> {
+  var lines = List<Text>()
+  for piece in unbreakable_pieces(paragraph) {
+    if edit lines.last() is some(line) and line.char_count() + piece.char_count() < line_width {
+      line.add(" {piece}")
+    } else {
+      lines.push("{margin}{piece}")
+    }
+  }
+
+  lines
+}
+
+fn unbreakable_pieces(paragraph: Str) -> List<Text> {
+  var pieces = List<Text>(), is_bracketed = false
+  for word in paragraph.words() {
+    if is_bracketed { pieces[pieces.size - 1].add(" {word}") } else { pieces.push(word) }
+    is_bracketed = (is_bracketed or word.has('[')) and not word.has(']')
+  }
+
+  pieces
+}
 
 // Draws the street from the church down to the pond. Only the people in `known` are named.
 pub fn draw(street_today: Street, known: [Person]) -> List<Text> {

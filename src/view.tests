@@ -18,3 +18,10 @@ test "the map fits in 80 columns" (seed: u32) {
   lane = sample.generated(seed)
   expect draw(lane, lane.people).all(line => line.size <= 80)
 }
+
+test "wrapping keeps a bracketed description on one line" {
+  filler = "word ".repeat(13)
+  expect wrap("{filler} to [the widow opposite the pug], please", margin: "| ")
+    == ["| {filler}to", "| [the widow opposite the pug], please"]
+  expect wrap(" ").is_empty()
+}

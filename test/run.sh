@@ -2,5 +2,5 @@
 # Plays the built program, $PROGRAM.
 set -eu
 
-"$PROGRAM" --seed 1 < /dev/null > out
+echo look | "$PROGRAM" --seed 1 > out
 grep -q 'spaniel, bark' out

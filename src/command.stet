@@ -1,0 +1,50 @@
+// What a line from the player asks for.
+import printf
+import ./address
+import ./vocabulary
+
+pub type Command =
+  | nothing
+  | write(directions: Text, message: Text)
+  | look
+  | help
+  | words
+  | quit
+  | other(Text)
+
+pub fn parse(line: Str) -> Command {
+  // The line may be printed back, where square brackets are kept for the villagers' descriptions.
+  safe = printf.replace_control_chars(line.replace("\t", " ")).replace("[", "").replace("]", "")
+  (before_colon, after_colon) = safe.cut(':')
+  message = (after_colon else "").trim()
+  words = address.split_words(before_colon)
+  match words.map(word => word[..]) {
+    [] if message.is_empty() => :nothing
+    ["look" | "map" | "l"] => :look
+    ["help"] => :help
+    ["words"] => :words
+    ["quit" | "exit"] => :quit
+    ["write", "to", ..] => :write(words[2..].join(" "), message)
+    ["to" | "write", ..] => :write(words[1..].join(" "), message)
+    [first, ..] if vocabulary.is_article(first) or first == "whoever" => {
+      :write(words.join(" "), message)
+    }
+    else => :other(words.join(" "))
+  }
+}
+
+test "a letter may begin in several ways, and may have a message" {
+  expect parse("To the widow: Hello: it's me") == :write("the widow", "Hello: it's me")
+  expect parse("write to the widow") == :write("the widow", "")
+  expect parse("[the widow]") == :write("the widow", "")
+}
+
+test "other lines" {
+  expect parse(" \t") == :nothing
+  expect parse(" LOOK ") == :look
+  expect parse("dance wildly") == :other("dance wildly")
+}
+
+test "control characters aren't kept" {
+  expect parse("the widow: \u{1b}[2J") == :write("the widow", "\u{fffd}2J")
+}

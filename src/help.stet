@@ -1,0 +1,42 @@
+// The pages that explain the game.
+
+pub const welcome = """
+  THE HOUSE PAST THE SPANIEL
+
+  You've taken the room over the post office, in a village where nobody uses
+  house numbers. Letters are addressed by neighbors, doors and dogs, and the
+  postman takes every word seriously. You don't know a soul. Try:
+
+    to the house past the spaniel: Hello from your new neighbor!
+
+  Type 'look' to see the street, or 'help' for the rest.
+  """
+
+pub const commands = """
+  to ADDRESS: MESSAGE    post a letter (the message is optional)
+  look                   see the street
+  words                  list the words that the postman knows
+  quit                   leave the village
+  """
+
+pub const words = """
+  People  person, man, woman, owner of, neighbor of, housemate of
+          widow, baker, beekeeper, doctor, fiddler, gardener, sailor
+          barefoot, bespectacled, freckled, sunburnt, tattooed, whistling
+          oldest, youngest
+  Dogs    dog, terrier, spaniel, collie, pug, poodle
+          black, white, brown, spotted, loudest, quietest
+  Places  house, door, church, pond
+          red, blue, green, yellow, purple
+  Where   with, without, opposite, next door to, nearest, not
+          past (the next house toward the pond), before (toward the church)
+          two doors past, two doors before, two doors from
+          on the west side, on the east side
+
+  Directions describe the noun just before them. After 'and' they describe the
+  same noun as the last ones did, and after a comma, the recipient:
+
+    the widow opposite the house with the loudest terrier
+    the house with a red door and a pug
+    the baker past the spaniel's owner, with a blue door
+  """
