@@ -216,12 +216,22 @@ fn is_shortest(walk: Int, rivals: [Thing], goals: [Thing]) -> Bool {
 pub fn residents(today: Street, description: Description) -> List<Person> {
   claim result
     == today.people.filter(person => fits(things_on(today), :person(person), description))
+  claim every person: Person {
+    result.has(person)
+      == (today.people.has(person) and fits(things_on(today), :person(person), description))
+  }
 
   fitting = select(things_on(today), description)
   prove every person in today.people { things_on(today).has(:person(person)) }
   prove every person in today.people {
     fitting.has(:person(person)) == fits(things_on(today), :person(person), description)
   }
+
+  proof filter_same(
+    today.people,
+    person => fitting.has(:person(person)),
+    person => fits(things_on(today), :person(person), description),
+  )
 
   today.people.filter(person => fitting.has(:person(person)))
 }

@@ -1,0 +1,76 @@
+import ./sample
+
+fn asked(text: Str) -> List<Text> {
+  questions(sample.lane(), address.read(text)).map(question => question.text())
+}
+
+fn first_question(text: Str) -> Question { questions(sample.lane(), address.read(text))[0] }
+
+test "he asks first about the word that was vague" {
+  expect asked("the house opposite the terrier")[0] == "Which terrier: black or white?"
+  expect asked("the doctor with a dog")[0] == "Which dog: terrier or collie?"
+}
+
+test "he doesn't ask what wouldn't help" {
+  expect asked("the house before the spaniel") == [
+    "Which are they: widow or sailor?",
+    "What sort of person: man or woman?",
+    "Do you mean the freckled widow: yes or no?",
+  ]
+}
+
+test "he doesn't query a word if that would bring in somebody new" {
+  expect not asked("the widow without a dog").any(text => text.starts_with("Which dog"))
+  expect not asked("the house next to the loudest terrier").any(text => text.contains("terrier:"))
+}
+
+test "there's still a question when the envelope is full" {
+  expect asked("the widow" + " opposite the door".repeat(66))
+    == ["Do you mean the freckled widow: yes or no?"]
+}
+
+test "an answer is written on the envelope" {
+  terrier = first_question("the house opposite the terrier")
+  for reply in ["white", "the white one", "The white terrier."] {
+    expect terrier.choice_named(reply)?.address.text == "the house opposite the white terrier"
+  }
+
+  for reply in ["", "brown", "not the white one", "black or white"] {
+    expect terrier.choice_named(reply) is none
+  }
+
+  expect first_question("the widow").choice_named("blue door")?.address.text
+    == "the widow, with a blue door"
+}
+
+const vague: List<Text> = [
+  "the person",
+  "the widow",
+  "the house with a dog",
+  "the man opposite a terrier",
+  "the neighbor of the dog",
+  "the woman without a dog",
+  "the person nearest the pond",
+  "the house two doors from the loudest terrier",
+  "the red door",
+]
+
+test "on any street, each answer leaves fewer, and means what the envelope says" (seed: u32) {
+  today = sample.generated(seed)
+  envelope = address.read(vague[Int(seed) % vague.size])
+  before = residents(today, envelope.description)
+  if before.size < 2 { return }
+
+  for question in questions(today, envelope) {
+    var kept = Set<Person>()
+    for choice in question.choices {
+      after = residents(today, address.read(choice.address.text).description)
+      expect after == residents(today, choice.address.description)
+      expect 0 < after.size < before.size
+      expect question.choice_named(choice.label) == choice
+      kept.extend(after)
+    }
+
+    expect kept == Set.of(before)
+  }
+}
