@@ -1,7 +1,6 @@
 // What a line from the player asks for.
 import printf
 import ./address
-import ./vocabulary
 
 pub type Command =
   | nothing
@@ -10,7 +9,9 @@ pub type Command =
   | help
   | words
   | quit
-  | other(Text)
+  | dont_know
+  | never_mind
+  | other(words: Text, message: Text)  // It may be an answer, or an address with no "to".
 
 pub fn parse(line: Str) -> Command {
   // The line may be printed back, where square brackets are kept for the villagers' descriptions.
@@ -26,25 +27,25 @@ pub fn parse(line: Str) -> Command {
     ["quit" | "exit"] => :quit
     ["write", "to", ..] => :write(words[2..].join(" "), message)
     ["to" | "write", ..] => :write(words[1..].join(" "), message)
-    [first, ..] if vocabulary.is_article(first) or first == "whoever" => {
-      :write(words.join(" "), message)
-    }
-    else => :other(words.join(" "))
+    ["dunno"] | ["don't" | "dont", "know"] | ["i", "don't" | "dont", "know"] => :dont_know
+    ["never", "mind"] | ["nevermind" | "cancel" | "neither"] => :never_mind
+    else => :other(words.join(" "), message)
   }
 }
 
 test "a letter may begin in several ways, and may have a message" {
   expect parse("To the widow: Hello: it's me") == :write("the widow", "Hello: it's me")
   expect parse("write to the widow") == :write("the widow", "")
-  expect parse("[the widow]") == :write("the widow", "")
+  expect parse("to [the widow]") == :write("the widow", "")
 }
 
 test "other lines" {
   expect parse(" \t") == :nothing
   expect parse(" LOOK ") == :look
-  expect parse("dance wildly") == :other("dance wildly")
+  expect parse("dance wildly") == :other("dance wildly", "")
+  expect parse("I don't know.") == :dont_know
 }
 
 test "control characters aren't kept" {
-  expect parse("the widow: \u{1b}[2J") == :write("the widow", "\u{fffd}2J")
+  expect parse("to the widow: \u{1b}[2J") == :write("the widow", "\u{fffd}2J")
 }

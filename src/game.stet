@@ -2,11 +2,13 @@
 import random
 import ./address
 import ./command { Command }
+import ./description
 import ./help
 import ./post { Letter, Round }
 import ./postman
 import ./street { Street }
 import ./view
+import ./vocabulary
 
 pub type Game { rng: random.Rng, round: Round }
 
@@ -29,11 +31,44 @@ pub fn Game.respond(edit self, request: Command) -> List<Text> {
     :help => [help.commands]
     :words => [help.words]
     :quit => postman.says("Leaving? I'll forward your post, if you can say what you're near.")
-    :other(_) => ["That isn't a command. A letter begins with 'to', and 'help' has the rest."]
+    :dont_know | :never_mind if @round.query is none => postman.says("I didn't ask you anything.")
+    :dont_know => {
+      @round.skip_question()
+      @ask("No matter.")
+    }
+    :never_mind => {
+      @round.withdraw()
+      postman.says("Here's your envelope back.")
+    }
+    :other(words, message) => @answer_or_write(words, message)
   }
 }
 
+// While a question is open, a stray answer mustn't go out as a new letter.
+fn Game.answer_or_write(edit self, words: Str, message: Str) -> List<Text> {
+  if @round.query is some(open) {
+    amended = open.answered(words)
+      else return @ask("That isn't one of the answers. You may also say 'dunno' or 'never mind'.")
+
+    return postman.says("Then I'll make it: {amended.address.text}.") + @hand_over(amended)
+  }
+
+  if not vocabulary.is_article(words.cut(' ').0) {
+    return ["That isn't a command. A letter begins with 'to', and 'help' has the rest."]
+  }
+
+  @write(words, message)
+}
+
+fn Game.ask(self, preamble: Str) -> List<Text> {
+  open =
+    @round.query else return postman.says("I've nothing else to ask. Here's your envelope back.")
+  count = description.residents(@round.today, open.letter.address.description).size
+  postman.says("{preamble} I count {count} people who fit. {open.questions[0].text()}")
+}
+
 fn Game.write(edit self, directions: Str, message: Str) -> List<Text> {
+  @round.withdraw()
   envelope = address.read(directions) catch problem {
     return postman.says(postman.complaint(problem))
   }
@@ -45,6 +80,6 @@ fn Game.hand_over(edit self, letter: Letter) -> List<Text> {
   match @round.post(letter) {
     :delivered(_) => postman.says(postman.receipt(@round.deliveries.size - 1))
     :nobody_fits => postman.says("Nobody fits that today. Here's your envelope back.")
-    :several_fit => postman.says("That's several people. Here's your envelope back.")
+    :several_fit => @ask("Hm.")
   }
 }

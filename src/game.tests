@@ -24,3 +24,58 @@ test "every example in the help can be read" {
   expect examples.size == 3
   for example in examples { _ = address.read(example) }
 }
+
+test "he asks until one resident is left, and the letter keeps its message" {
+  var game = sample_game()
+  expect game.enter("the house with the terrier: Hush!")
+    .ends_with("I count 3 people who fit. Which terrier: black or white?\"")
+  expect game.enter("the black one")
+    .ends_with("2 people who fit. Which are they: widow or sailor?\"")
+  expect game.recipients() == ""
+
+  expect game.enter("the sailor").contains("the house with the black terrier, a sailor.")
+  expect game.recipients() == "ned" and game.round.deliveries[0].letter.message == "Hush!"
+}
+
+test "a question outlasts a look and a stray answer, but not a new letter" {
+  var game = sample_game()
+  _ = game.enter("to the house with the terrier")
+  _ = game.enter("look")
+  expect game.enter("the purple door").contains("isn't one of the answers")
+  expect game.enter("white").contains("Delivered")
+
+  _ = game.enter("to the house with the terrier")
+  expect game.enter("to the 3rd house").contains("house number")
+  expect game.enter("white").contains("isn't a command")
+  expect game.recipients() == "ravi"
+}
+
+test "the player may not know, or may give up" {
+  var game = sample_game()
+  _ = game.enter("to the house before the spaniel")
+  expect game.enter("dunno").contains("man or woman")
+  expect game.enter("dunno").contains("yes or no")
+  expect game.enter("dunno").contains("envelope back")
+  expect game.enter("never mind").contains("didn't ask")
+
+  _ = game.enter("to the house before the spaniel")
+  expect game.enter("never mind").contains("envelope back")
+  expect game.enter("widow").contains("isn't a command")
+  expect game.recipients() == ""
+}
+
+test "true answers bring a letter to anyone at all" (seed: u32, index: u8) {
+  var game = Game(seed)
+  today = game.round.today
+  meant = today.people[Int(index) % today.people.size]
+  _ = game.enter("to the person")
+  while game.round.query is some(open) {
+    truth = open.questions[0].choices.first_where(choice => {
+      description.residents(today, choice.address.description).has(meant)
+    }) else panic("no answer is true")
+
+    _ = game.enter(copy truth.label)
+  }
+
+  expect game.round.deliveries.map(delivery => delivery.recipient) == [meant]
+}

@@ -14,6 +14,8 @@ pub const welcome = """
 
 pub const commands = """
   to ADDRESS: MESSAGE    post a letter (the message is optional)
+  dunno                  have the postman ask a different question
+  never mind             take back the letter that he's asking about
   look                   see the street
   words                  list the words that the postman knows
   quit                   leave the village
