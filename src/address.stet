@@ -13,7 +13,9 @@ import ./vocabulary { Link }
 // This also bounds how deep a description can nest.
 pub const max_words = 200
 
-pub data Address { text: Text, description: Description }
+// `phrases` are the parts that have to fit something for the whole to fit anyone, innermost first.
+pub data Address { text: Text, description: Description, phrases: List<Phrase> = [] }
+pub data Phrase { text: Text, description: Description }
 
 pub type Complaint =
   | blank
@@ -32,7 +34,7 @@ pub fn read(text: Str) -> Address {
 
   var reader = Reader { words }
   description = reader.address()
-  Address { text: join_words(reader.words), description }
+  Address { text: join_words(reader.words), description, phrases: reader.phrases }
 }
 
 // Commas, parentheses and "'s" count as words. Other punctuation is passed over, so that a
@@ -48,7 +50,7 @@ fn join_words(words: [Text]) -> Text {
   words.join(" ").replace(" 's", "'s").replace(" ,", ",").replace("( ", "(").replace(" )", ")")
 }
 
-type Reader { words: List<Text>, at: Size = 0 }
+type Reader { words: List<Text>, at: Size = 0, phrases: List<Phrase> = [] }
 
 // A phrase that has been read, and the position of the noun that it's about.
 type Reading { description: Description, noun: Quality, noun_at: Size }
@@ -87,7 +89,9 @@ fn Reader.address(edit self) -> Description {
     if @is_at_link() {
       described = @links(described)
     } else if @eat("not") {
+      needed = @phrases.size
       described = :both(described, :denied(@recipient()))
+      @phrases.truncate(needed)
     } else {
       described = :both(described, @recipient())
     }
@@ -114,11 +118,14 @@ fn Reader.phrase(edit self) -> Reading {
     return inner
   }
 
+  start = @at
   if vocabulary.is_article(@peek()) { @at += 1 }
   var head = @head(none)
   while @eat("'s") { head = @head(head.finish().description) }
   head.reading.description = @links(head.reading.description)
-  head.finish()
+  reading = head.finish()
+  @phrases.push(Phrase { text: join_words(@words[start..@at]), description: reading.description })
+  reading
 }
 
 fn Head.finish(take self) -> Reading {
@@ -184,6 +191,7 @@ fn Reader.links(edit self, take subject: Description) -> Description {
     }
 
     (link, is_denied) = last else panic("there's a new link, or the last one is repeated")
+    needed = @phrases.size
     condition: Description = match link {
       :placed(relation) => :placed(relation, @phrase().description)
       :without => :denied(:placed(:at, @phrase().description))
@@ -194,6 +202,8 @@ fn Reader.links(edit self, take subject: Description) -> Description {
       }
     }
 
+    // What's denied needn't exist. "Not without" is two denials, and is passed over as well.
+    if is_denied or link is :without { @phrases.truncate(needed) }
     subject = :both(subject, if is_denied { :denied(condition) } else { condition })
   }
 

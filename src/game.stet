@@ -79,7 +79,7 @@ fn Game.write(edit self, directions: Str, message: Str) -> List<Text> {
 fn Game.hand_over(edit self, letter: Letter) -> List<Text> {
   match @round.post(letter) {
     :delivered(_) => postman.says(postman.receipt(@round.deliveries.size - 1))
-    :nobody_fits => postman.says("Nobody fits that today. Here's your envelope back.")
+    :nobody_fits => postman.says(postman.nobody_fits(@round.today, letter.address))
     :several_fit => @ask("Hm.")
   }
 }

@@ -1,5 +1,7 @@
 // What the postman says.
-import ./address { Complaint }
+import ./address { Address, Complaint }
+import ./description
+import ./street { Street }
 import ./view
 
 pub fn says(speech: Str) -> List<Text> { view.wrap("Postman: \"{speech}\"") }
@@ -15,6 +17,20 @@ pub fn complaint(problem: Complaint) -> Text {
     :lost_at(word) => "You lost me at '{word}'. Ask for my 'words', if you'd like the list."
     :unfinished(word) => "It stops at '{word}', and so must I. What comes next?"
   }
+}
+
+// Names the innermost part of the address that fits nothing.
+pub fn nobody_fits(today: Street, envelope: Address) -> Text {
+  things = description.things_on(today)
+  phrases = envelope.phrases
+  at = phrases.find_where(phrase => description.select(things, phrase.description).is_empty())
+    else return "Nobody fits all of that at once, not today."
+
+  if at > 0 and phrases[at].text.contains(phrases[at - 1].text) {
+    return "Nobody fits. I can find '{phrases[at - 1].text}', but not '{phrases[at].text}'."
+  }
+
+  "Nobody fits. I've looked, and I can't find '{phrases[at].text}' today."
 }
 
 const receipts: List<Text> = [
