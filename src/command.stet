@@ -6,6 +6,8 @@ pub type Command =
   | nothing
   | write(directions: Text, message: Text)
   | look
+  | look_back(day: Text)
+  | sleep
   | help
   | words
   | quit
@@ -22,6 +24,8 @@ pub fn parse(line: Str) -> Command {
   match words.map(word => word[..]) {
     [] if message.is_empty() => :nothing
     ["look" | "map" | "l"] => :look
+    ["look" | "map" | "l", day] | ["look", "day", day] => :look_back(day)
+    ["sleep" | "wait" | "z"] => :sleep
     ["help"] => :help
     ["words"] => :words
     ["quit" | "exit"] => :quit

@@ -13,8 +13,8 @@ pub fn picks_out(today: Street, text: Str, person: Person) -> Bool {
 const chance_of_going_the_long_way = 0.25
 
 // Returns a short description of a resident. It goes by dogs, doors and neighbors if it can, and
-// those may not be true tomorrow.
-pub fn describe(today: Street, person: Person, edit rng: random.Rng) -> Text {
+// those may not be true tomorrow. It leaves out the word `avoiding`, unless nothing else will do.
+pub fn describe(today: Street, person: Person, edit rng: random.Rng, avoiding: Str = "") -> Text {
   require today.people.has(person)
   claim picks_out(today, result, person)
 
@@ -29,6 +29,7 @@ pub fn describe(today: Street, person: Person, edit rng: random.Rng) -> Text {
 
   noun = street.pick(edit rng, [person.role.name, person.role.name, person.name.sex.name])
   for way in ways {
+    if way.words().has(avoiding) { continue }
     text = "the {noun} {way}"
     if picks_out(today, text, person) { return text }
   }

@@ -4,13 +4,18 @@ import ./address
 import ./command { Command }
 import ./description
 import ./help
+import ./night
 import ./post { Letter, Round }
 import ./postman
 import ./street { Street }
 import ./view
 import ./vocabulary
 
-pub type Game { rng: random.Rng, round: Round }
+pub type Game {
+  rng: random.Rng,
+  round: Round,
+  past: List<Street> = [],  // The street on each earlier day, from day 1.
+}
 
 pub fn Game.new(seed: u32) -> Game {
   var rng = random.new(seed)
@@ -22,12 +27,17 @@ fn Game.on(take first_day: Street, take rng: random.Rng) -> Game {
   Game { rng, round: Round(first_day) }
 }
 
+fn Game.day(self) -> Int { @past.size + 1 }
+
 // Returns the lines to print.
 pub fn Game.respond(edit self, request: Command) -> List<Text> {
   match request {
     :nothing => []
     :write(directions, message) => @write(directions, message)
-    :look => view.draw(@round.today, [])
+    :look => @look(@day())
+    :look_back("yesterday") => @look(@day() - 1)
+    :look_back(word) => if word.to_int() is some(day) { @look(day) } else { @no_such_day() }
+    :sleep => @sleep()
     :help => [help.commands]
     :words => [help.words]
     :quit => postman.says("Leaving? I'll forward your post, if you can say what you're near.")
@@ -42,6 +52,32 @@ pub fn Game.respond(edit self, request: Command) -> List<Text> {
     }
     :other(words, message) => @answer_or_write(words, message)
   }
+}
+
+fn Game.look(self, day: Int) -> List<Text> {
+  if not 1 <= day <= @day() { return @no_such_day() }
+  if day == @day() {
+    return ["The street today, day {day}:", ""] + view.draw(@round.today, [])
+  }
+
+  ["The street as it was on day {day}:", ""] + view.draw(@past[day - 1], [])
+}
+
+fn Game.no_such_day(self) -> List<Text> {
+  ["You can look back at any day since day 1, as in 'look 1'. Today is day {@day()}."]
+}
+
+fn Game.sleep(edit self) -> List<Text> {
+  var lines = List<Text>()
+  if @round.query is not none { lines += postman.says("No answer? Then it can't go.") + [""] }
+
+  yesterday = @round.today
+  change = night.draw(yesterday, edit @rng)
+  @past.push(yesterday)
+  @round = Round(change.applied_to(yesterday))
+
+  lines += ["=== Day {@day()} ===", ""]
+  lines + postman.says("Morning. {change.news(yesterday, edit @rng)}")
 }
 
 // While a question is open, a stray answer mustn't go out as a new letter.

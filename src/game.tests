@@ -79,3 +79,21 @@ test "true answers bring a letter to anyone at all" (seed: u32, index: u8) {
 
   expect game.round.deliveries.map(delivery => delivery.recipient) == [meant]
 }
+
+test "the street changes overnight, and earlier days can be looked up" {
+  var game = sample_game()
+  first_map = game.enter("look").cut(':').1.map(map => "{map}")
+  expect game.enter("sleep").starts_with("=== Day 2 ===")
+  expect game.enter("look").cut(':').1 != first_map
+  for line in ["look 1", "look yesterday"] { expect game.enter(line).cut(':').1 == first_map }
+  for line in ["look 0", "look 3", "look up", "look 99999999999999999999"] {
+    expect game.enter(line).ends_with("Today is day 2.")
+  }
+}
+
+test "a question about yesterday's street can't be answered today" {
+  var game = sample_game()
+  _ = game.enter("to the house with the terrier")
+  expect game.enter("sleep").contains("it can't go")
+  expect game.enter("white").contains("isn't a command")
+}

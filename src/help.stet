@@ -16,7 +16,9 @@ pub const commands = """
   to ADDRESS: MESSAGE    post a letter (the message is optional)
   dunno                  have the postman ask a different question
   never mind             take back the letter that he's asking about
+  sleep                  wait for tomorrow
   look                   see the street
+  look DAY               see the street as it was, as in 'look 1'
   words                  list the words that the postman knows
   quit                   leave the village
   """

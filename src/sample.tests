@@ -61,3 +61,8 @@ pub fn generated(seed: u32) -> Street {
   var rng = random.new(seed)
   street.generate(edit rng)
 }
+
+// Returns the descriptions in a text, which are what it has in square brackets.
+pub fn mentions(text: Str) -> List<Text> {
+  text.split('[').list()[1..].map(rest => "{rest.cut(']').0}")
+}

@@ -1,0 +1,56 @@
+// What changes on the street overnight: one dog moves, and one door is painted.
+import random
+import ./directions
+import ./street { Paint, Plot, Street, pick }
+
+// `dog` and `house` are positions in the street's lists.
+pub data Change { dog: Size, new_home: Plot, house: Size, new_paint: Paint }
+
+pub fn draw(today: Street, edit rng: random.Rng) -> Change {
+  dog = rng.below(today.dogs.size)
+  house = rng.below(today.houses.size)
+  Change {
+    dog,
+    new_home: pick(edit rng, street.plots().filter(plot => plot != today.dogs[dog].home)),
+    house,
+    new_paint: pick(edit rng, Paint.all.filter(paint => paint != today.houses[house].paint)),
+  }
+}
+
+pub fn Change.applied_to(self, take today: Street) -> Street {
+  // People stay as they are, and where they are.
+  claim result.people == (old today).people
+
+  today.dogs[@dog].home = @new_home
+  today.houses[@house].paint = @new_paint
+  today
+}
+
+const reasons_to_move: List<Text> = [
+  "There was talk of sausages.",
+  "No reason was given.",
+  "It took its blanket.",
+  "I'm told that it's about the sofa.",
+  "Both parties say that it's for the best.",
+  "It went through the hedge, and didn't look back.",
+  "Nobody was consulted.",
+]
+
+// The postman's report in the morning. Its descriptions are of the street as it is now.
+pub fn Change.news(self, yesterday: Street, edit rng: random.Rng) -> Text {
+  today = @applied_to(yesterday)
+  dog = yesterday.dogs[@dog]
+  house = yesterday.houses[@house]
+  left = someone_at(today, dog.home, dog.breed.name, edit rng)
+  joined = someone_at(today, @new_home, dog.breed.name, edit rng)
+  painter = someone_at(today, house.plot, @new_paint.name, edit rng)
+  moved = "The {dog.text()} has left [{left}] and moved in with [{joined}]."
+  painted = "And [{painter}] has painted the door {@new_paint.name}. It was {house.paint.name}."
+  "{moved} {pick(edit rng, reasons_to_move)} {painted}"
+}
+
+// It's no news that the pug has moved in with "the man with the pug", so that word is avoided.
+fn someone_at(today: Street, plot: Plot, subject: Str, edit rng: random.Rng) -> Text {
+  resident = pick(edit rng, today.people.filter(person => person.home == plot))
+  directions.describe(today, resident, edit rng, avoiding: subject)
+}
