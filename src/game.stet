@@ -7,14 +7,16 @@ import ./help
 import ./night
 import ./post { Letter, Round }
 import ./postman
-import ./street { Street }
+import ./reply { Reply }
+import ./street { Person, Street }
 import ./view
 import ./vocabulary
 
 pub type Game {
   rng: random.Rng,
   round: Round,
-  past: List<Street> = [],  // The street on each earlier day, from day 1.
+  past: List<Street> = [],   // The street on each earlier day, from day 1.
+  known: List<Person> = [],  // Those who have written back.
 }
 
 pub fn Game.new(seed: u32) -> Game {
@@ -57,10 +59,10 @@ pub fn Game.respond(edit self, request: Command) -> List<Text> {
 fn Game.look(self, day: Int) -> List<Text> {
   if not 1 <= day <= @day() { return @no_such_day() }
   if day == @day() {
-    return ["The street today, day {day}:", ""] + view.draw(@round.today, [])
+    return ["The street today, day {day}:", ""] + view.draw(@round.today, @known)
   }
 
-  ["The street as it was on day {day}:", ""] + view.draw(@past[day - 1], [])
+  ["The street as it was on day {day}:", ""] + view.draw(@past[day - 1], @known)
 }
 
 fn Game.no_such_day(self) -> List<Text> {
@@ -71,13 +73,27 @@ fn Game.sleep(edit self) -> List<Text> {
   var lines = List<Text>()
   if @round.query is not none { lines += postman.says("No answer? Then it can't go.") + [""] }
 
+  replies = @collect_replies()
   yesterday = @round.today
   change = night.draw(yesterday, edit @rng)
   @past.push(yesterday)
   @round = Round(change.applied_to(yesterday))
 
   lines += ["=== Day {@day()} ===", ""]
-  lines + postman.says("Morning. {change.news(yesterday, edit @rng)}")
+  for each in replies { lines += each.lines(@day() - 1) + [""] }
+  lines + postman.says("News from last night. {change.news(yesterday, edit @rng)}")
+}
+
+// Everyone who got a letter today writes one reply, before the street changes.
+fn Game.collect_replies(edit self) -> List<Reply> {
+  var replies = List<Reply>()
+  for writer, deliveries in @round.deliveries.group_by(delivery => delivery.recipient) {
+    letters = deliveries.map(delivery => delivery.letter)
+    replies.push(reply.compose(@round.today, writer, letters, @known, edit @rng))
+    @known.push_unique(writer)
+  }
+
+  replies
 }
 
 // While a question is open, a stray answer mustn't go out as a new letter.

@@ -97,3 +97,22 @@ test "a question about yesterday's street can't be answered today" {
   expect game.enter("sleep").contains("it can't go")
   expect game.enter("white").contains("isn't a command")
 }
+
+test "recipients write back once, the next morning, and then appear on the map" {
+  var game = sample_game()
+  for line in [
+    "the house past the spaniel",
+    "the youngest person",
+    "the purple door",
+    "the widow",
+  ] {
+    _ = game.enter(line)
+  }
+
+  expect not game.enter("look").contains("Edith")
+  morning = game.enter("sleep")
+  expect morning.count("written on the evening of day 1") == 2
+  expect morning.count("Edith Nettle") == 1 and morning.count("Hester Vane") == 1
+  expect game.enter("look").contains("Edith Nettle, fiddler, 29")
+  expect not game.enter("sleep").contains("written on")
+}

@@ -9,14 +9,14 @@ pub const welcome = """
 
     to the house past the spaniel: Hello from your new neighbor!
 
-  Type 'look' to see the street, or 'help' for the rest.
+  Then 'sleep' to get the reply. 'look' shows the street, and 'help' the rest.
   """
 
 pub const commands = """
   to ADDRESS: MESSAGE    post a letter (the message is optional)
   dunno                  have the postman ask a different question
   never mind             take back the letter that he's asking about
-  sleep                  wait for tomorrow
+  sleep                  wait for tomorrow, when the replies come
   look                   see the street
   look DAY               see the street as it was, as in 'look 1'
   words                  list the words that the postman knows

@@ -15,7 +15,7 @@ data Options {
 Options is cli.Cli { seed as "--seed N" }
 
 fn play(seed: u32) {
-  Console.print("{help.welcome} This is village {seed}.\n")
+  Console.print("{help.welcome}\nThis is village {seed}.\n")
   var village = Game(seed), input = io.stdin()
   while input.read_line() is some(line) {
     request = command.parse(line.utf8_lossy())

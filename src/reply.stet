@@ -1,0 +1,61 @@
+// The letters that villagers write back.
+import random
+import ./directions
+import ./post { Letter }
+import ./street { Person, Street }
+import ./view
+import ./voice
+
+// `signature` is the writer's description of themselves.
+pub data Reply { writer: Person, paragraphs: List<Text>, signature: Text }
+
+// Answers all the letters that someone got today. `known` is who has written to the player before.
+pub fn compose(
+  today: Street,
+  writer: Person,
+  letters: [Letter],
+  known: [Person],
+  edit rng: random.Rng,
+) -> Reply {
+  claim result.writer == writer and directions.picks_out(today, result.signature, writer)
+
+  temper = voice.temper(writer)
+  var opening: List<Text> = [
+    if known.has(writer) { temper.later_greeting(edit rng) } else { temper.first_greeting() },
+  ]
+
+  if letters.size > 1 { opening.push("{letters.size} letters in one day!") }
+  if letters.last_where(letter => not letter.message.is_empty()) is some(letter) {
+    opening.push(temper.about_message(letter.message))
+  }
+
+  news = voice.own_news(writer, today.dogs.filter(dog => dog.home == writer.home), edit rng)
+  subject = someone_else(today, writer, known, edit rng)
+  gossip = voice.gossip(subject, mention(today, subject, edit rng), edit rng)
+  Reply {
+    writer,
+    paragraphs: [opening.join(" "), "{news} {gossip}"],
+    signature: directions.describe(today, writer, edit rng),
+  }
+}
+
+fn mention(today: Street, person: Person, edit rng: random.Rng) -> Text {
+  "[{directions.describe(today, person, edit rng)}]"
+}
+
+// Picks someone from another house, and a stranger to the player while there are any.
+fn someone_else(today: Street, writer: Person, known: [Person], edit rng: random.Rng) -> Person {
+  others = today.people.filter(person => person.home != writer.home)
+  rng.choice(others.filter(person => not known.has(person))) else street.pick(edit rng, others)
+}
+
+pub fn Reply.lines(self, day: Int) -> List<Text> {
+  margin = "  | "
+  var lines: List<Text> = ["  .--- written on the evening of day {day}"]
+  for paragraph in @paragraphs { lines += view.wrap(paragraph, margin) + ["  |"] }
+  lines + [
+    "{margin}{voice.temper(@writer).farewell()} {@writer.name.text}",
+    "{margin}[{@signature}]",
+    "  '---",
+  ]
+}
