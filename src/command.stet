@@ -5,6 +5,8 @@ import ./address
 pub type Command =
   | nothing
   | write(directions: Text, message: Text)
+  | reply(name: Text, message: Text)
+  | book
   | look
   | look_back(day: Text)
   | sleep
@@ -29,6 +31,9 @@ pub fn parse(line: Str) -> Command {
     ["help"] => :help
     ["words"] => :words
     ["quit" | "exit"] => :quit
+    ["book"] => :book
+    ["reply", "to", ..] => :reply(words[2..].join(" "), message)
+    ["reply", ..] => :reply(words[1..].join(" "), message)
     ["write", "to", ..] => :write(words[2..].join(" "), message)
     ["to" | "write", ..] => :write(words[1..].join(" "), message)
     ["dunno"] | ["don't" | "dont", "know"] | ["i", "don't" | "dont", "know"] => :dont_know

@@ -1,6 +1,7 @@
 // The game's state, and its response to each line that the player types.
 import random
 import ./address
+import ./book { Book, Entry }
 import ./command { Command }
 import ./description
 import ./help
@@ -8,15 +9,15 @@ import ./night
 import ./post { Letter, Round }
 import ./postman
 import ./reply { Reply }
-import ./street { Person, Street }
+import ./street { Street }
 import ./view
 import ./vocabulary
 
 pub type Game {
   rng: random.Rng,
   round: Round,
-  past: List<Street> = [],   // The street on each earlier day, from day 1.
-  known: List<Person> = [],  // Those who have written back.
+  past: List<Street> = [],  // The street on each earlier day, from day 1.
+  book: Book = Book(),
 }
 
 pub fn Game.new(seed: u32) -> Game {
@@ -36,6 +37,8 @@ pub fn Game.respond(edit self, request: Command) -> List<Text> {
   match request {
     :nothing => []
     :write(directions, message) => @write(directions, message)
+    :reply(name, message) => @reply_to(name, message)
+    :book => @book.lines()
     :look => @look(@day())
     :look_back("yesterday") => @look(@day() - 1)
     :look_back(word) => if word.to_int() is some(day) { @look(day) } else { @no_such_day() }
@@ -59,10 +62,10 @@ pub fn Game.respond(edit self, request: Command) -> List<Text> {
 fn Game.look(self, day: Int) -> List<Text> {
   if not 1 <= day <= @day() { return @no_such_day() }
   if day == @day() {
-    return ["The street today, day {day}:", ""] + view.draw(@round.today, @known)
+    return ["The street today, day {day}:", ""] + view.draw(@round.today, @book.people())
   }
 
-  ["The street as it was on day {day}:", ""] + view.draw(@past[day - 1], @known)
+  ["The street as it was on day {day}:", ""] + view.draw(@past[day - 1], @book.people())
 }
 
 fn Game.no_such_day(self) -> List<Text> {
@@ -75,7 +78,7 @@ fn Game.sleep(edit self) -> List<Text> {
 
   replies = @collect_replies()
   yesterday = @round.today
-  change = night.draw(yesterday, edit @rng)
+  change = night.choose(yesterday, edit @rng, next => @book.is_misled_by(yesterday, next))
   @past.push(yesterday)
   @round = Round(change.applied_to(yesterday))
 
@@ -89,8 +92,11 @@ fn Game.collect_replies(edit self) -> List<Reply> {
   var replies = List<Reply>()
   for writer, deliveries in @round.deliveries.group_by(delivery => delivery.recipient) {
     letters = deliveries.map(delivery => delivery.letter)
-    replies.push(reply.compose(@round.today, writer, letters, @known, edit @rng))
-    @known.push_unique(writer)
+    answer = reply.compose(@round.today, writer, letters, @book.people(), edit @rng)
+    signed = address.read(answer.signature) catch _ { panic("a signature can always be read") }
+    for letter in letters { @book.remember(letter.address, writer) }
+    @book.record(Entry { person: writer, day: @day(), signed, used: letters[0].address })
+    replies.push(answer)
   }
 
   replies
@@ -125,7 +131,15 @@ fn Game.write(edit self, directions: Str, message: Str) -> List<Text> {
     return postman.says(postman.complaint(problem))
   }
 
-  @hand_over(Letter { address: envelope, message })
+  @hand_over(Letter { address: envelope, message, used_to_reach: @book.last_reached(envelope) })
+}
+
+// The name only finds the address in the book. The letter goes to whoever fits that today.
+fn Game.reply_to(edit self, name: Str, message: Str) -> List<Text> {
+  @round.withdraw()
+  entry = @book.find(name) else return ["Reply to whom? Give a name from your 'book'."]
+  view.wrap("You copy out the address from day {entry.day}: [{entry.signed.text}].")
+    + @hand_over(Letter { address: entry.signed, message, used_to_reach: entry.person })
 }
 
 fn Game.hand_over(edit self, letter: Letter) -> List<Text> {

@@ -116,3 +116,45 @@ test "recipients write back once, the next morning, and then appear on the map" 
   expect game.enter("look").contains("Edith Nettle, fiddler, 29")
   expect not game.enter("sleep").contains("written on")
 }
+
+// Edith has written back from the house past the spaniel, which has since moved to just before Ida.
+fn game_after_the_spaniel_moved() -> Game {
+  var game = sample_game(), moved = sample.lane()
+  _ = game.enter("to the house past the spaniel")
+  _ = game.enter("sleep")
+  moved.dogs[1].home = sample.east(3)
+  game.round = Round(moved)
+  game
+}
+
+test "an old address reaches a new correspondent, who says whose it was" {
+  var game = game_after_the_spaniel_moved()
+  today = game.round.today
+  expect game.enter("to The House past the spaniel").contains("Delivered")
+  expect game.recipients() == "ida"
+
+  morning = game.enter("sleep")
+  former = address.read(sample.mentions(morning)[0])
+  expect morning.contains("Ida Crake") and not morning.contains("Edith")
+  expect description.residents(today, former.description).map(one => one.name) == [:edith]
+}
+
+test "a reply goes by the address in the book, and not by the name" {
+  var game = game_after_the_spaniel_moved()
+  entry = game.book.find("edith") else panic("Edith has written")
+  game.book.record(Entry { ..entry, signed: address.read("the woman past the spaniel") })
+  expect game.enter("book").contains("Edith Nettle, day 1: [the woman past the spaniel]")
+  expect game.enter("reply to Agnes").contains("Reply to whom?")
+  expect game.enter("reply Edith: Dear Edith").contains("Delivered")
+  expect game.recipients() == "ida"
+}
+
+test "within a month, the house past the spaniel is somebody else" {
+  var game = Game(u32(each(0..20)))
+  for _ in 0..30 {
+    _ = game.enter("to the oldest person at the house past the spaniel")
+    _ = game.enter("sleep")
+  }
+
+  expect game.book.people().size > 1
+}

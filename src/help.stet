@@ -14,11 +14,13 @@ pub const welcome = """
 
 pub const commands = """
   to ADDRESS: MESSAGE    post a letter (the message is optional)
+  reply NAME: MESSAGE    post one to the address that they last signed with
   dunno                  have the postman ask a different question
   never mind             take back the letter that he's asking about
   sleep                  wait for tomorrow, when the replies come
   look                   see the street
   look DAY               see the street as it was, as in 'look 1'
+  book                   list who has written, and how they signed
   words                  list the words that the postman knows
   quit                   leave the village
   """

@@ -6,7 +6,22 @@ import ./street { Paint, Plot, Street, pick }
 // `dog` and `house` are positions in the street's lists.
 pub data Change { dog: Size, new_home: Plot, house: Size, new_paint: Paint }
 
-pub fn draw(today: Street, edit rng: random.Rng) -> Change {
+const chance_of_mischief = 0.5
+const tries_at_mischief = 24
+
+// On some nights the village looks for a change that the player will notice.
+pub fn choose(today: Street, edit rng: random.Rng, is_noticed: fn(Street) -> Bool) -> Change {
+  if rng.chance(chance_of_mischief) {
+    for _ in 0..tries_at_mischief {
+      change = draw(today, edit rng)
+      if is_noticed(change.applied_to(today)) { return change }
+    }
+  }
+
+  draw(today, edit rng)
+}
+
+fn draw(today: Street, edit rng: random.Rng) -> Change {
   dog = rng.below(today.dogs.size)
   house = rng.below(today.houses.size)
   Change {
@@ -17,13 +32,14 @@ pub fn draw(today: Street, edit rng: random.Rng) -> Change {
   }
 }
 
-pub fn Change.applied_to(self, take today: Street) -> Street {
+pub fn Change.applied_to(self, today: Street) -> Street {
   // People stay as they are, and where they are.
-  claim result.people == (old today).people
+  claim result.people == today.people
 
-  today.dogs[@dog].home = @new_home
-  today.houses[@house].paint = @new_paint
-  today
+  var tomorrow = copy today
+  tomorrow.dogs[@dog].home = @new_home
+  tomorrow.houses[@house].paint = @new_paint
+  tomorrow
 }
 
 const reasons_to_move: List<Text> = [

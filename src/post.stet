@@ -4,7 +4,12 @@ import ./description { residents }
 import ./question { Question, narrows }
 import ./street { Person, Street }
 
-pub data Letter { address: Address, message: Text = "" }
+pub data Letter {
+  address: Address,
+  message: Text = "",
+  used_to_reach: Person? = none,  // Whom the player knows this address by. The postman ignores it.
+}
+
 pub data Delivery { letter: Letter, recipient: Person }
 
 // A letter that fits several people. The postman is asking the first of the questions.

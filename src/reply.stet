@@ -29,6 +29,12 @@ pub fn compose(
     opening.push(temper.about_message(letter.message))
   }
 
+  for former in Set.of(letters.filter_map(letter => letter.used_to_reach)) {
+    if former != writer {
+      opening.push(temper.about_old_address(mention(today, former, edit rng)))
+    }
+  }
+
   news = voice.own_news(writer, today.dogs.filter(dog => dog.home == writer.home), edit rng)
   subject = someone_else(today, writer, known, edit rng)
   gossip = voice.gossip(subject, mention(today, subject, edit rng), edit rng)

@@ -35,6 +35,16 @@ pub fn Temper.about_message(self, message: Str) -> Text {
   }
 }
 
+pub fn Temper.about_old_address(self, who: Str) -> Text {
+  match self {
+    :warm => "I think that address used to mean {who}, but today it's me, and I'm thrilled."
+    :curt => "That address used to be {who}. Now it's me. Keep up."
+    :florid => "Those words once led to {who}, but fate has bent them toward my door!"
+    :gloomy => "I expect you wanted {who}. People do. The address is mine now."
+    :suspicious => "Why am I getting letters meant for {who}? What are you two up to?"
+  }
+}
+
 pub table Temper.farewell(self) -> Str {
   :warm       => "With love,"
   :curt       => "Yours,"
