@@ -6,6 +6,8 @@ pub type Command =
   | nothing
   | write(directions: Text, message: Text)
   | reply(name: Text, message: Text)
+  | send(item: Text, directions: Text, message: Text)
+  | parcels
   | book
   | look
   | look_back(day: Text)
@@ -32,6 +34,10 @@ pub fn parse(line: Str) -> Command {
     ["words"] => :words
     ["quit" | "exit"] => :quit
     ["book"] => :book
+    ["parcels" | "i"] => :parcels
+    ["send", "to", ..] => :write(words[2..].join(" "), message)
+    ["send", "the", item, "to", ..] => :send(item, words[4..].join(" "), message)
+    ["send", item, "to", ..] => :send(item, words[3..].join(" "), message)
     ["reply", "to", ..] => :reply(words[2..].join(" "), message)
     ["reply", ..] => :reply(words[1..].join(" "), message)
     ["write", "to", ..] => :write(words[2..].join(" "), message)
@@ -46,6 +52,11 @@ test "a letter may begin in several ways, and may have a message" {
   expect parse("To the widow: Hello: it's me") == :write("the widow", "Hello: it's me")
   expect parse("write to the widow") == :write("the widow", "")
   expect parse("to [the widow]") == :write("the widow", "")
+}
+
+test "a parcel" {
+  expect parse("send the hat to the widow: Yours?") == :send("hat", "the widow", "Yours?")
+  expect parse("send hat to the widow") == :send("hat", "the widow", "")
 }
 
 test "other lines" {

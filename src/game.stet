@@ -4,6 +4,7 @@ import ./address
 import ./book { Book, Entry }
 import ./command { Command }
 import ./description
+import ./errands { Errands, Item }
 import ./help
 import ./night
 import ./post { Letter, Round }
@@ -16,6 +17,7 @@ import ./vocabulary
 pub type Game {
   rng: random.Rng,
   round: Round,
+  chores: Errands,
   past: List<Street> = [],  // The street on each earlier day, from day 1.
   book: Book = Book(),
 }
@@ -27,7 +29,8 @@ pub fn Game.new(seed: u32) -> Game {
 }
 
 fn Game.on(take first_day: Street, take rng: random.Rng) -> Game {
-  Game { rng, round: Round(first_day) }
+  chores = Errands(edit rng)
+  Game { rng, round: Round(first_day), chores }
 }
 
 fn Game.day(self) -> Int { @past.size + 1 }
@@ -38,6 +41,8 @@ pub fn Game.respond(edit self, request: Command) -> List<Text> {
     :nothing => []
     :write(directions, message) => @write(directions, message)
     :reply(name, message) => @reply_to(name, message)
+    :send(item, directions, message) => @send(item, directions, message)
+    :parcels => @chores.lines()
     :book => @book.lines()
     :look => @look(@day())
     :look_back("yesterday") => @look(@day() - 1)
@@ -76,6 +81,7 @@ fn Game.sleep(edit self) -> List<Text> {
   var lines = List<Text>()
   if @round.query is not none { lines += postman.says("No answer? Then it can't go.") + [""] }
 
+  were_done = @chores.are_done()
   replies = @collect_replies()
   yesterday = @round.today
   change = night.choose(yesterday, edit @rng, next => @book.is_misled_by(yesterday, next))
@@ -83,8 +89,21 @@ fn Game.sleep(edit self) -> List<Text> {
   @round = Round(change.applied_to(yesterday))
 
   lines += ["=== Day {@day()} ===", ""]
-  for each in replies { lines += each.lines(@day() - 1) + [""] }
-  lines + postman.says("News from last night. {change.news(yesterday, edit @rng)}")
+  for each in replies { lines += each.lines() + [""] }
+  lines += postman.says("News from last night. {change.news(yesterday, edit @rng)}")
+  if not @chores.held.is_empty() { lines += [""] + @chores.lines() }
+  if @chores.are_done() and not were_done { lines += [""] + @ending() }
+  lines
+}
+
+fn Game.ending(self) -> List<Text> {
+  wrong_doors = @chores.wrong_doors.with_noun("wrong door", "wrong doors")
+  met = "{@book.people().size} of your {@round.today.people.size} neighbors"
+  postman.says(postman.congratulations)
+    + [""]
+    + view.wrap(
+      "You've sent every parcel home, in {@past.size} days and with {wrong_doors}, and you know {met}. Stay and write for as long as you like."
+    )
 }
 
 // Everyone who got a letter today writes one reply, before the street changes.
@@ -92,7 +111,8 @@ fn Game.collect_replies(edit self) -> List<Reply> {
   var replies = List<Reply>()
   for writer, deliveries in @round.deliveries.group_by(delivery => delivery.recipient) {
     letters = deliveries.map(delivery => delivery.letter)
-    answer = reply.compose(@round.today, writer, letters, @book.people(), edit @rng)
+    answer =
+      reply.compose(@round.today, @day(), writer, letters, @book.people(), edit @chores, edit @rng)
     signed = address.read(answer.signature) catch _ { panic("a signature can always be read") }
     for letter in letters { @book.remember(letter.address, writer) }
     @book.record(Entry { person: writer, day: @day(), signed, used: letters[0].address })
@@ -125,13 +145,28 @@ fn Game.ask(self, preamble: Str) -> List<Text> {
   postman.says("{preamble} I count {count} people who fit. {open.questions[0].text()}")
 }
 
-fn Game.write(edit self, directions: Str, message: Str) -> List<Text> {
+fn Game.send(edit self, item_name: Str, directions: Str, message: Str) -> List<Text> {
+  @round.withdraw()
+  item = Item.from_name(item_name)
+  if not (item is some(held) and @chores.holds(held)) {
+    return ["You have no {item_name} to send."] + @chores.lines()
+  }
+
+  if @round.deliveries.any(delivery => delivery.letter.parcel == item) {
+    return postman.says("I delivered that today. You'll hear about it in the morning.")
+  }
+
+  @write(directions, message, parcel: item)
+}
+
+fn Game.write(edit self, directions: Str, message: Str, parcel: Item? = none) -> List<Text> {
   @round.withdraw()
   envelope = address.read(directions) catch problem {
     return postman.says(postman.complaint(problem))
   }
 
-  @hand_over(Letter { address: envelope, message, used_to_reach: @book.last_reached(envelope) })
+  used_to_reach = @book.last_reached(envelope)
+  @hand_over(Letter { address: envelope, message, parcel, used_to_reach })
 }
 
 // The name only finds the address in the book. The letter goes to whoever fits that today.

@@ -158,3 +158,36 @@ test "within a month, the house past the spaniel is somebody else" {
 
   expect game.book.people().size > 1
 }
+
+test "a parcel has to be held, and can be sent only once a day" {
+  var game = sample_game()
+  expect game.enter("send hat to the purple door").contains("no hat")
+  _ = game.enter("to the purple door")
+  expect game.enter("sleep").contains("I enclose")
+
+  item = game.chores.held[0].item.name
+  expect game.enter("send {item} to the widow").contains("3 people")
+  expect game.enter("never mind").contains("envelope back")
+  expect game.enter("send the {item} to the beekeeper").contains("Delivered")
+  expect game.enter("send {item} to the gardener").contains("delivered that today")
+  expect game.enter("sleep").contains("isn't mine")
+  expect game.enter("parcels").contains("The {item} is for")
+}
+
+test "the game is won by reading each parcel's address on the day it was written" (seed: u32) {
+  var game = Game(seed), endings = 0
+  _ = game.enter("to the oldest person")
+  for _ in 0..10 {
+    endings += game.enter("sleep").count("voted you an address")
+    for errand in copy game.chores.held {
+      then = game.past[errand.day - 1]
+      [owner] = description.residents(then, address.read(errand.address).description) else {
+        panic("the address didn't fit one person")
+      }
+
+      _ = game.enter("send {errand.item.name} to the {owner.look.name} {owner.role.name}")
+    }
+  }
+
+  expect endings == 1 and game.chores.are_done() and game.chores.wrong_doors == 0
+}

@@ -15,14 +15,21 @@ pub const welcome = """
 pub const commands = """
   to ADDRESS: MESSAGE    post a letter (the message is optional)
   reply NAME: MESSAGE    post one to the address that they last signed with
+  send ITEM to ADDRESS   send a parcel on to its owner
   dunno                  have the postman ask a different question
   never mind             take back the letter that he's asking about
   sleep                  wait for tomorrow, when the replies come
   look                   see the street
   look DAY               see the street as it was, as in 'look 1'
+  parcels                list the parcels that you hold
   book                   list who has written, and how they signed
   words                  list the words that the postman knows
   quit                   leave the village
+
+  Send all seven borrowed things home, and the village will give you an address.
+  Villagers write in the evening, and their [descriptions] are true that day.
+  But a dog moves every night, and a door is painted. If a description has gone
+  stale, look at the day that it was written, and describe the place afresh.
   """
 
 pub const words = """

@@ -1,12 +1,14 @@
 // One day's deliveries. This is the only module that can deliver a letter, or query one.
 import ./address { Address }
 import ./description { residents }
+import ./errands { Item }
 import ./question { Question, narrows }
 import ./street { Person, Street }
 
 pub data Letter {
   address: Address,
   message: Text = "",
+  parcel: Item? = none,
   used_to_reach: Person? = none,  // Whom the player knows this address by. The postman ignores it.
 }
 

@@ -33,6 +33,12 @@ pub fn nobody_fits(today: Street, envelope: Address) -> Text {
   "Nobody fits. I've looked, and I can't find '{phrases[at].text}' today."
 }
 
+pub const congratulations = """
+  One more thing. Nobody here has anything of anyone else's, for the first time on record. So the
+  parish has met, and voted you an address. You are the one over the post office who gives things
+  back. I've checked, and exactly one person fits.
+  """
+
 const receipts: List<Text> = [
   "Exactly one person fits. Delivered.",
   "One, and only one. Delivered.",

@@ -1,20 +1,23 @@
 // The letters that villagers write back.
 import random
 import ./directions
+import ./errands { Errands }
 import ./post { Letter }
 import ./street { Person, Street }
 import ./view
 import ./voice
 
 // `signature` is the writer's description of themselves.
-pub data Reply { writer: Person, paragraphs: List<Text>, signature: Text }
+pub data Reply { writer: Person, day: Int, paragraphs: List<Text>, signature: Text }
 
 // Answers all the letters that someone got today. `known` is who has written to the player before.
 pub fn compose(
   today: Street,
+  day: Int,
   writer: Person,
   letters: [Letter],
   known: [Person],
+  edit chores: Errands,
   edit rng: random.Rng,
 ) -> Reply {
   claim result.writer == writer and directions.picks_out(today, result.signature, writer)
@@ -38,11 +41,18 @@ pub fn compose(
   news = voice.own_news(writer, today.dogs.filter(dog => dog.home == writer.home), edit rng)
   subject = someone_else(today, writer, known, edit rng)
   gossip = voice.gossip(subject, mention(today, subject, edit rng), edit rng)
-  Reply {
-    writer,
-    paragraphs: [opening.join(" "), "{news} {gossip}"],
-    signature: directions.describe(today, writer, edit rng),
+  var paragraphs: List<Text> = [opening.join(" ")]
+  for item in letters.filter_map(letter => letter.parcel) {
+    paragraphs.push(chores.receive(today, day, item, writer, edit rng))
   }
+
+  paragraphs.push("{news} {gossip}")
+  if chores.has_room() {
+    owner = someone_else(today, writer, known, edit rng)
+    paragraphs.push(chores.begin(today, day, owner, edit rng))
+  }
+
+  Reply { writer, day, paragraphs, signature: directions.describe(today, writer, edit rng) }
 }
 
 fn mention(today: Street, person: Person, edit rng: random.Rng) -> Text {
@@ -55,9 +65,9 @@ fn someone_else(today: Street, writer: Person, known: [Person], edit rng: random
   rng.choice(others.filter(person => not known.has(person))) else street.pick(edit rng, others)
 }
 
-pub fn Reply.lines(self, day: Int) -> List<Text> {
+pub fn Reply.lines(self) -> List<Text> {
   margin = "  | "
-  var lines: List<Text> = ["  .--- written on the evening of day {day}"]
+  var lines: List<Text> = ["  .--- written on the evening of day {@day}"]
   for paragraph in @paragraphs { lines += view.wrap(paragraph, margin) + ["  |"] }
   lines + [
     "{margin}{voice.temper(@writer).farewell()} {@writer.name.text}",
