@@ -36,6 +36,8 @@ pub fn parse(line: Str) -> Command {
     ["book"] => :book
     ["parcels" | "i"] => :parcels
     ["send", "to", ..] => :write(words[2..].join(" "), message)
+    ["send", "letter", "to", ..] => :write(words[3..].join(" "), message)
+    ["send", "a", "letter", "to", ..] => :write(words[4..].join(" "), message)
     ["send", "the", item, "to", ..] => :send(item, words[4..].join(" "), message)
     ["send", item, "to", ..] => :send(item, words[3..].join(" "), message)
     ["reply", "to", ..] => :reply(words[2..].join(" "), message)
@@ -51,6 +53,7 @@ pub fn parse(line: Str) -> Command {
 test "a letter may begin in several ways, and may have a message" {
   expect parse("To the widow: Hello: it's me") == :write("the widow", "Hello: it's me")
   expect parse("write to the widow") == :write("the widow", "")
+  expect parse("send a letter to the widow") == :write("the widow", "")
   expect parse("to [the widow]") == :write("the widow", "")
 }
 

@@ -132,7 +132,7 @@ fn Game.answer_or_write(edit self, words: Str, message: Str) -> List<Text> {
   }
 
   if not vocabulary.is_article(words.cut(' ').0) {
-    return ["That isn't a command. A letter begins with 'to', and 'help' has the rest."]
+    return ["That isn't a command. Try 'to ADDRESS', 'send ITEM to ADDRESS' or 'help'."]
   }
 
   @write(words, message)

@@ -190,7 +190,7 @@ pub fn Question.text(self) -> Text {
 // Returns the choice that a reply names. Every word counts, so "not the red one" names none.
 pub fn Question.choice_named(self, reply: Str) -> Choice? {
   [word] = address.split_words(reply).filter(each => {
-    not vocabulary.is_article(each) and each != "one" and each != @topic
+    not vocabulary.is_article(each) and each is not "one" | "with" | "on" and each != @topic
   }) else return none
 
   @choices.first_where(choice => choice.label == word or (choice.label, word[..]) == ("none", "no"))

@@ -31,7 +31,7 @@ test "there's still a question when the envelope is full" {
 
 test "an answer is written on the envelope" {
   terrier = first_question("the house opposite the terrier")
-  for reply in ["white", "the white one", "The white terrier."] {
+  for reply in ["white", "the white one", "The white terrier.", "with the white one"] {
     expect terrier.choice_named(reply)?.address.text == "the house opposite the white terrier"
   }
 

@@ -24,7 +24,11 @@ pub fn compose(
 
   temper = voice.temper(writer)
   var opening: List<Text> = [
-    if known.has(writer) { temper.later_greeting(edit rng) } else { temper.first_greeting() },
+    if known.has(writer) {
+      temper.later_greeting(edit rng)
+    } else {
+      temper.first_greeting(edit rng)
+    },
   ]
 
   if letters.size > 1 { opening.push("{letters.size} letters in one day!") }
@@ -38,17 +42,16 @@ pub fn compose(
     }
   }
 
-  news = voice.own_news(writer, today.dogs.filter(dog => dog.home == writer.home), edit rng)
-  subject = someone_else(today, writer, known, edit rng)
-  gossip = voice.gossip(subject, mention(today, subject, edit rng), edit rng)
   var paragraphs: List<Text> = [opening.join(" ")]
   for item in letters.filter_map(letter => letter.parcel) {
     paragraphs.push(chores.receive(today, day, item, writer, edit rng))
   }
 
-  paragraphs.push("{news} {gossip}")
+  news = voice.own_news(writer, today.dogs.filter(dog => dog.home == writer.home), edit rng)
+  subject = someone_else(today, writer, known, edit rng)
+  paragraphs.push("{news} {voice.gossip(subject, mention(today, subject, edit rng), edit rng)}")
   if chores.has_room() {
-    owner = someone_else(today, writer, known, edit rng)
+    owner = someone_else(today, writer, known + [subject], edit rng)
     paragraphs.push(chores.begin(today, day, owner, edit rng))
   }
 

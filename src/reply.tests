@@ -16,15 +16,18 @@ test "a reply is dated, takes up the message, and is signed" {
   expect text.contains("\"Tea?\"") and text.contains("Cora Lumley")
 }
 
-test "the gossip and the parcel point to a stranger, and the signature to the writer" (seed: u32) {
+test "the gossip and the parcel point to two strangers, and the signature to the writer" (
+  seed: u32,
+) {
   var rng = random.new(seed)
-  lane = sample.lane()
-  writer = lane.people[0]
-  stranger = lane.people[5]
-  known = lane.people.filter(person => person != stranger)
   var chores = Errands(edit rng)
-  text = compose(lane, 1, writer, [letter("")], known, edit chores, edit rng).lines().join("\n")
-  expect sample.mentions(text)
-      .map(words => { description.residents(lane, address.read(words).description) })
-    == [[stranger], [stranger], [writer]]
+  lane = sample.lane()
+  known = lane.people.filter(person => person.role != :fiddler)
+  text =
+    compose(lane, 1, lane.people[0], [letter("")], known, edit chores, edit rng).lines().join("\n")
+  named = sample.mentions(text).map(words => {
+    description.residents(lane, address.read(words).description).map(one => one.name)
+  })
+
+  expect named == [[:edith], [:tobias], [:agnes]] or named == [[:tobias], [:edith], [:agnes]]
 }

@@ -43,7 +43,8 @@ pub fn draw(street_today: Street, known: [Person]) -> List<Text> {
     lines.push(across("", "|    |", ""))
   }
 
-  lines + [across("", "~POND~", "")]
+  legend = "'Past' is the next house toward the pond, and 'before' toward the church."
+  lines + [across("", "~POND~", ""), "", legend]
 }
 
 fn across(west: Str, lane: Str, east: Str) -> Text {

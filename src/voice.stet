@@ -7,12 +7,23 @@ pub type Temper = warm | curt | florid | gloomy | suspicious
 // A name has the same temper in every village.
 pub fn temper(person: Person) -> Temper { Temper.all[Int(person.name) % Temper.all.size] }
 
-pub table Temper.first_greeting(self) -> Str {
-  :warm       => "How lovely, a new neighbor! I read your envelope out to the kettle."
-  :curt       => "Letter received. So you're the new one."
-  :florid     => "Dear stranger, your letter fell upon my mat like the first leaf of autumn."
-  :gloomy     => "A letter. I assumed that someone had died."
-  :suspicious => "I don't know how you found me, but I have my theories."
+pub fn Temper.first_greeting(self, edit rng: random.Rng) -> Text {
+  pick(edit rng, match self {
+    :warm => [
+      "How lovely, a new neighbor! I read your envelope out to the kettle.",
+      "Welcome to the lane! I've already started knitting you something.",
+    ]
+    :curt => ["Letter received. So you're the new one.", "We haven't met. This will do instead."]
+    :florid => [
+      "Dear stranger, your letter fell upon my mat like the first leaf of autumn.",
+      "Dear stranger, to be described so exactly! I had to sit down.",
+    ]
+    :gloomy => ["A letter. I assumed that someone had died.", "So you've moved here. I'm sorry."]
+    :suspicious => [
+      "I don't know how you found me, but I have my theories.",
+      "You seem to know a great deal about where I live.",
+    ]
+  })
 }
 
 pub fn Temper.later_greeting(self, edit rng: random.Rng) -> Text {
