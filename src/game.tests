@@ -191,3 +191,80 @@ test "the game is won by reading each parcel's address on the day it was written
 
   expect endings == 1 and game.chores.are_done() and game.chores.wrong_doors == 0
 }
+
+type Move =
+  | write(u8)
+  | reply(u8)
+  | send(u8)
+  | answer(u8)
+  | dunno
+  | look_back(u8)
+  | scribble(Text)
+  | sleep
+
+const envelopes: List<Text> = [
+  "the person",
+  "the house past the spaniel",
+  "the oldest neighbor of a dog",
+  "the woman opposite a terrier",
+  "the loudest dog's owner",
+  "the man nearest the red door",
+]
+
+fn nth<T: Copy>(items: [T], n: u8) -> T? {
+  if items.is_empty() { none } else { items[Int(n) % items.size] }
+}
+
+// Returns none if the move isn't possible just now.
+fn Game.line_for(self, move: Move) -> Text? {
+  match move {
+    :write(n) => "to {try nth(envelopes, n)}: [hello]"
+    :reply(n) => "reply {(try nth(@book.people(), n)).name.text}"
+    :send(n) => "send {(try nth(@chores.held, n)).item.name} to {try nth(envelopes, n / 2)}"
+    :answer(n) => (try nth((try @round.query).questions[0].choices, n)).label
+    :dunno => "dunno"
+    :look_back(day) => "look {day}"
+    :scribble(text) => text
+    :sleep => "sleep"
+  }
+}
+
+fn fit_count(today: Street, text: Str) -> Int {
+  description.residents(today, address.read(text).description).size
+}
+
+fn Game.sleep_and_check(edit self) {
+  evening = copy @round
+  for delivery in evening.deliveries {
+    written = address.read(delivery.letter.address.text)
+    expect description.residents(evening.today, written.description) == [delivery.recipient]
+  }
+
+  morning = @enter("sleep")
+  (letters, some(rest)) = morning.cut_text("News from last night") else panic("there's always news")
+  for person in evening.today.people {
+    was_written_to = evening.deliveries.any(delivery => delivery.recipient == person)
+    expect letters.count(person.name.text) == if was_written_to { 1 } else { 0 }
+  }
+
+  for text in sample.mentions(letters) { expect fit_count(evening.today, text) == 1 }
+  for text in sample.mentions(rest).first_items(3) { expect fit_count(@round.today, text) == 1 }
+
+  items = @chores.held.map(errand => errand.item) + @chores.returned
+  expect Set.of(items).size == items.size
+}
+
+test "the rules hold whatever is typed" (seed: u32, moves: List<Move>) {
+  var game = Game(seed)
+  _ = game.enter("to the youngest person")
+  game.sleep_and_check()
+  for move in moves {
+    if move is :sleep {
+      game.sleep_and_check()
+    } else {
+      _ = game.enter(game.line_for(move) else continue)
+    }
+  }
+
+  game.sleep_and_check()
+}

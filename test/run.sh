@@ -1,6 +1,33 @@
 #!/bin/sh
-# Plays the built program, $PROGRAM.
+# Gives the built program, $PROGRAM, the largest and the oddest input.
 set -eu
 
-echo look | "$PROGRAM" --seed 1 > out
-grep -q 'spaniel, bark' out
+repeat() { yes "$1" | head -n "$2" | tr -d '\n'; }
+
+# The costliest addresses that fit on an envelope. The first leaves room for him to try every answer.
+{
+  echo "to the person$(repeat ' nearest person' 95)"
+  echo "to the person$(repeat ' nearest person' 99)"
+  echo "to $(repeat '(' 99)the person$(repeat ')' 99)"
+  echo "to the person$(repeat "'s neighbor" 99)"
+} | "$PROGRAM" --seed 1 > out
+test "$(grep -c 'I count' out)" = 4
+
+# A huge address, a huge message, and bytes that aren't text.
+{
+  echo "to $(repeat 'the ' 1000000)"
+  echo "to the oldest person: $(repeat 'hello ' 1000000)"
+  printf 'to the youngest person: \377\033[2J\000\r\nsleep\n'
+} | "$PROGRAM" --seed 1 > out
+grep -q 'I stop reading at 200 words' out
+test "$(grep -c 'written on the evening of day 1' out)" = 2
+if grep -q "$(printf '\033')" out; then exit 1; fi
+
+# Ten years of letters.
+{
+  yes 'to the oldest person
+sleep' | head -n 7300
+  echo 'look 1'
+} | "$PROGRAM" --seed 1 > out
+grep -q '=== Day 3651 ===' out
+grep -q 'as it was on day 1:' out
