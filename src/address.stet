@@ -105,7 +105,7 @@ fn Reader.address(edit self) -> Description {
 fn Reader.recipient(edit self) -> Description {
   reading = @phrase()
   match reading.noun {
-    :kind(:house | :door) => :placed(:at, reading.description)
+    :kind(:house | :door) => :both(:quality(:kind(:person)), :placed(:at, reading.description))
     :kind(:person) | :role(_) | :sex(_) => reading.description
     else => fail Complaint.cannot_read(@words[reading.noun_at])
   }

@@ -39,6 +39,10 @@ test "a rank is taken after its links, and before a comma" {
   expect who("the oldest person nearest the church") == "agnes"
 }
 
+test "after a comma, nearest compares the residents, and not their doors and dogs" {
+  expect who("the house, with a baker, nearest the church") == "silas flora"
+}
+
 test "owners and neighbors" {
   expect who("the spaniel's owner") == "percy"
   expect who("the loudest terrier’s owner's oldest neighbour") == "cora"
