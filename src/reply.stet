@@ -44,6 +44,7 @@ pub fn compose(
 
   var paragraphs: List<Text> = [opening.join(" ")]
   for item in letters.filter_map(letter => letter.parcel) {
+    // allow(slow-guard): the player holds two parcels at most.
     paragraphs.push(chores.receive(today, day, item, writer, edit rng))
   }
 

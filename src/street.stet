@@ -104,6 +104,8 @@ pub fn pick<T: Copy>(edit rng: random.Rng, items: [T]) -> T {
 
 pub fn generate(edit rng: random.Rng) -> Street {
   houses = plots().map(plot => House { plot, paint: pick(edit rng, Paint.all) })
+
+  // allow(slow-guard): the sixteen people are checked once, when the game starts.
   Street { houses, people: generate_people(edit rng), dogs: generate_dogs(edit rng) }
 }
 
