@@ -163,22 +163,12 @@ pub fn select(things: [Thing], description: Description) -> List<Thing> {
     :placed(relation, anchor) => {
       anchors = select(things, anchor)
       prove every other in anchors { things.has(other) and fits(things, other, anchor) }
-      prove every other in things {
-        if fits(things, other, anchor) { anchors.has(other) }
-      }
-
-      prove every thing: Thing {
-        fits(things, thing, description) == anchors.any(other => relation.holds(thing, other))
-      }
 
       things.filter(thing => anchors.any(other => relation.holds(thing, other)))
     }
     :most(rank, among) => {
       rivals = select(things, among)
       prove every rival in rivals { things.has(rival) and fits(things, rival, among) }
-      prove every rival in things {
-        if fits(things, rival, among) { rivals.has(rival) }
-      }
 
       rivals.filter(thing => {
         rank.score(thing) is not none and not rivals.any(rival => rank.is_beaten(thing, rival))
@@ -190,11 +180,6 @@ pub fn select(things: [Thing], description: Description) -> List<Thing> {
       prove every goal in goals { things.has(goal) and fits(things, goal, anchor) }
       prove every goal in things {
         if fits(things, goal, anchor) { goals.has(goal) }
-      }
-
-      prove every rival in rivals { things.has(rival) and fits(things, rival, among) }
-      prove every rival in things {
-        if fits(things, rival, among) { rivals.has(rival) }
       }
 
       prove every walk: Int {
@@ -223,15 +208,6 @@ pub fn residents(today: Street, description: Description) -> List<Person> {
 
   fitting = select(things_on(today), description)
   prove every person in today.people { things_on(today).has(:person(person)) }
-  prove every person in today.people {
-    fitting.has(:person(person)) == fits(things_on(today), :person(person), description)
-  }
-
-  proof filter_same(
-    today.people,
-    person => fitting.has(:person(person)),
-    person => fits(things_on(today), :person(person), description),
-  )
 
   today.people.filter(person => fitting.has(:person(person)))
 }

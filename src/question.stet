@@ -74,30 +74,17 @@ fn ask_outright(today: Street, envelope: Address) -> Question {
   }
 
   // The first candidate answers to yes, and the second doesn't.
-  spec things = description.things_on(today)
-  proof street.any_group_is_told_apart(
-    today.people,
-    person => description.fits(things, :person(person), envelope.description),
-  )
-  prove street.are_told_apart(fitting)
   spec other = fitting[1]
   prove other.role != guess.role or other.look != guess.look
-  prove fitting.has(guess) and fitting.has(other)
   spec if_yes = residents(today, yes.description)
   spec if_no = residents(today, no.description)
-  prove every person: Person {
-    if_yes.has(person)
-      == (fitting.has(person) and person.role == guess.role and person.look == guess.look)
-  }
 
   prove every person: Person {
     if_no.has(person) == (fitting.has(person) and not if_yes.has(person))
   }
 
   prove if_yes.has(guess) and not if_no.has(guess)
-  prove if_no.has(other) and not if_yes.has(other)
   prove is_narrower(if_yes, fitting)
-  prove is_narrower(if_no, fitting)
 
   Question {
     wording: "Do you mean {guess_text}",

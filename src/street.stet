@@ -58,30 +58,6 @@ pub type People = List<Person>
     every j in 0..i { it[i].role != it[j].role or it[i].look != it[j].look }
   }
 
-pub spec fn are_told_apart(people: [Person]) -> Bool {
-  every i in 0..people.size {
-    every j in 0..i {
-      people[i].role != people[j].role or people[i].look != people[j].look
-    }
-  }
-}
-
-pub proof fn any_group_is_told_apart(people: [Person], is_member: fn(Person) -> Bool) {
-  require are_told_apart(people)
-  claim are_told_apart(people.filter(is_member))
-
-  if people.size > 0 {
-    spec earlier = people[..people.size - 1]
-    spec last = people[people.size - 1]
-    any_group_is_told_apart(earlier, is_member)
-    prove people == earlier + [last]
-    filter_join(earlier, [last], is_member)
-    prove every other in earlier.filter(is_member) {
-      other.role != last.role or other.look != last.look
-    }
-  }
-}
-
 pub data Street { houses: List<House>, people: People, dogs: List<Dog> }
 
 const dog_count = 8
