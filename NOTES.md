@@ -17,3 +17,25 @@
    them, never none and never somebody new, and each of them is left by some answer.
 4. Everyone who gets a letter from me writes back the next morning, and nobody else does.
 5. The same seed and the same lines give the same game, and nothing that I type crashes it.
+
+## Other rules that a player would notice
+- The street has twelve houses in two facing rows, sixteen residents and eight dogs. People never
+  move, and the map names only those who have written.
+- "Past" and "before" mean the very next house on the same side. Counting more than two doors is a
+  house number, and is refused, as are numbers and people's names.
+- A letter to a house or a door is for whoever lives there. One to a dog, the church or the pond is
+  refused. A house goes by the color of its door.
+- Nothing is "with" or "next door to" itself, so "the baker with a baker" needs two bakers.
+- "Loudest" and "oldest" compare only those that fit the rest of their phrase. "Nearest" counts
+  crossing the lane as one door, and a tie fits everyone in it.
+- Parentheses group part of an address.
+- An address has at most 200 words, counting commas and parentheses. The spec has no such limit, but
+  it keeps nesting from overflowing the stack.
+- While the postman is asking, a line that isn't a command is taken as an answer, and a new letter
+  needs its "to". A new letter, or sleep, takes the old one back.
+- Someone who gets several letters in a day writes one reply, and quotes only the last message.
+- A letter whose address last reached someone else is still delivered, and the reply says so.
+- On about half the nights, the village looks for a change that would send one of the player's
+  latest addresses to somebody new.
+- A reply brings a new parcel while the player holds fewer than two. A parcel that reaches the wrong
+  person comes back in the morning, with a fresh description of its owner.
