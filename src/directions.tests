@@ -15,8 +15,7 @@ test "everyone can be described in a few words" (
   homes: [Plot; 8],
   paints: [street.Paint; 12],
 ) {
-  var today = sample.generated(seed), rng = random.new(seed)
-  for i, home in homes { today.dogs[i].home = home }
+  var today = sample.with_dogs_at(seed, homes), rng = random.new(seed)
   for i, paint in paints { today.houses[i].paint = paint }
 
   for person in today.people {

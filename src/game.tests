@@ -1,3 +1,4 @@
+import ./player
 import ./sample
 
 fn sample_game() -> Game { Game.on(sample.lane(), random.new(1)) }
@@ -75,6 +76,27 @@ test "true answers bring a letter to anyone at all" (seed: u32, index: u8) {
     }) else panic("no answer is true")
 
     _ = game.enter(copy truth.label)
+  }
+
+  expect game.round.deliveries.map(delivery => delivery.recipient) == [meant]
+}
+
+test "a player who reads each question and tells the truth reaches the person they meant" (
+  seed: u32,
+  index: u8,
+  hesitations: u8,
+) {
+  var game = Game(seed)
+  today = game.round.today
+  meant = today.people[Int(index) % today.people.size]
+  var said = game.enter("to the person")
+
+  // He has seven questions at first, and any of them may be the one that's answered.
+  for _ in 0..hesitations % 7 { said = game.enter("dunno") }
+  while said.cut_text("people who fit. ").1 is some(asked) {
+    answer = player.true_answers(today, meant, asked.cut(':').0)[0]
+    said = game.enter(answer)
+    expect said.contains("Then I'll make it")
   }
 
   expect game.round.deliveries.map(delivery => delivery.recipient) == [meant]

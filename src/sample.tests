@@ -62,6 +62,13 @@ pub fn generated(seed: u32) -> Street {
   street.generate(edit rng)
 }
 
+// Any dog may be anywhere, as after many nights.
+pub fn with_dogs_at(seed: u32, homes: [Plot; 8]) -> Street {
+  var today = generated(seed)
+  for i, home in homes { today.dogs[i].home = home }
+  today
+}
+
 // Returns the descriptions in a text, which are what it has in square brackets.
 pub fn mentions(text: Str) -> List<Text> {
   text.split('[').list()[1..].map(rest => "{rest.cut(']').0}")
