@@ -2,7 +2,7 @@
 import ./address { Address }
 import ./description { residents }
 import ./errands { Item }
-import ./question { Question, narrows }
+import ./question { Question, follows_the_truth, narrows }
 import ./street { Person, Street }
 
 pub data Letter {
@@ -30,6 +30,12 @@ pub type Round {
   claim if @query is some(open) {
     open.questions.size > 0 and every asked in open.questions {
       narrows(@today, residents(@today, open.letter.address.description), asked)
+    }
+  }
+  // A true answer about the recipient never loses the person who's meant, and a false one does.
+  claim if @query is some(open) {
+    every asked in open.questions {
+      follows_the_truth(@today, residents(@today, open.letter.address.description), asked)
     }
   }
 

@@ -145,3 +145,16 @@ test "an answer about a vague word keeps just those of whom it's true" (
     }
   }
 }
+
+// A clause and its meaning are written side by side, so this ties each one to the other.
+test "the clause for any answer reads back as the meaning that it's given" {
+  guesses = street.Look.all.flat_map(look => street.Role.all.map(role => Topic.guess(look, role)))
+  text = each(vague + ["the oldest widow", "(the man), not a baker", "the pug's owner"])
+  for about in usual_topics + guesses {
+    for choice in ask_about(address.read(text), about).choices {
+      written = address.read(choice.address.text)
+      expect written.text == choice.address.text
+      expect written.description == choice.address.description
+    }
+  }
+}
