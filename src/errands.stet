@@ -17,25 +17,56 @@ pub table Item | excuse: Str                                     | thanks: Str {
 // `address` described the owner on `day`, and may not do so now.
 pub data Errand { item: Item, owner: Person, address: Text, day: Int }
 
-// Each item is in exactly one of these lists.
+// The parcel is this person's, and its directions, dated today, lead to them alone.
+pub spec fn Errand.is_fresh(self, today: Street, day: Int, owner: Person) -> Bool {
+  @owner == owner and @day == day and directions.picks_out(today, @address, owner)
+}
+
 pub type Errands {
   still_lent: List<Item>,
   pub readonly held: List<Errand> = [],
   pub readonly returned: List<Item> = [],
   pub readonly wrong_doors: Int = 0,
 }
+  // Each item is in exactly one place, so none is lost and none is handed out twice.
+  claim every item: Item {
+    @still_lent.count(lent => lent == item)
+        + @held.count(errand => errand.item == item)
+        + @returned.count(home => home == item)
+      == 1
+  }
+  claim @held.size <= 2
 
 const most_held = 2
 
 pub fn Errands.new(edit rng: random.Rng) -> Errands {
-  Errands { still_lent: rng.sample(Item.all, Item.all.size) }
+  claim result.held.is_empty() and result.returned.is_empty() and result.wrong_doors == 0
+
+  still_lent = rng.sample(Item.all, Item.all.size)
+
+  // There are seven different items in the sample, and only seven to choose from.
+  prove still_lent.all_distinct(item => item)
+  proof pigeonhole(still_lent, item => item, Item.all)
+  prove every item: Item { still_lent.has(item) }
+  prove every item: Item { still_lent.count(lent => lent == item) == 1 }
+
+  Errands { still_lent }
 }
 
-pub fn Errands.are_done(self) -> Bool { @returned.size == Item.all.size }
+pub fn Errands.are_done(self) -> Bool {
+  claim result == every item: Item { @returned.has(item) }
+
+  Item.all.all(item => @returned.has(item))
+}
 
 pub fn Errands.holds(self, item: Item) -> Bool { @held.any(errand => errand.item == item) }
 
-pub fn Errands.has_room(self) -> Bool { @held.size < most_held and not @still_lent.is_empty() }
+pub fn Errands.has_room(self) -> Bool {
+  // The player is never stuck with nothing to send and nothing to be given.
+  claim result or @held.size > 0 or @are_done()
+
+  @held.size < most_held and not @still_lent.is_empty()
+}
 
 // Hands the player a new parcel, and returns what its sender writes about it.
 pub fn Errands.begin(
@@ -46,6 +77,10 @@ pub fn Errands.begin(
   edit rng: random.Rng,
 ) -> Text {
   require @has_room()
+  claim @returned == old @returned and @wrong_doors == old @wrong_doors
+  claim @held.last() is some(added)
+    and @held == old @held + [added]
+    and added.is_fresh(today, day, owner)
 
   item = @still_lent.pop() else panic("there's room only while something is still lent")
   address = directions.describe(today, owner, edit rng)
@@ -69,6 +104,20 @@ pub fn Errands.receive(
   claim @returned == old @returned
     or (@returned == old @returned + [item]
       and (old @held).any(errand => errand.item == item and errand.owner == recipient))
+
+  // Its owner does keep it, and from anyone else it comes back, still for the same owner.
+  claim every sent in old @held {
+    if sent.item != item {
+      @held.has(sent)
+    } else if sent.owner == recipient {
+      @returned == old @returned + [item] and @wrong_doors == old @wrong_doors
+    } else {
+      @wrong_doors == old @wrong_doors + 1
+        and any back in @held { back.item == item and back.is_fresh(today, day, sent.owner) }
+    }
+  }
+
+  claim @still_lent == old @still_lent
 
   at = @held.find_where(errand => errand.item == item) else panic("the player holds it")
   owner = @held[at].owner

@@ -1,4 +1,5 @@
 import ./sample
+import ./street
 
 test "a parcel comes back with new directions until it reaches its owner" {
   var rng = random.new(1)
@@ -15,4 +16,25 @@ test "a parcel comes back with new directions until it reaches its owner" {
 
   expect errands.receive(lane, 4, item, owner, edit rng).starts_with("My {item.name}!")
   expect not errands.holds(item) and errands.returned == [item]
+}
+
+test "every item is handed out once, two at a time, and the last one home ends it" (seed: u32) {
+  var rng = random.new(seed)
+  var errands = Errands(edit rng), handed_out = List<Item>()
+  lane = sample.lane()
+  for sent_home in 0..7 {
+    while errands.has_room() {
+      request = errands.begin(lane, 1, lane.people[handed_out.size], edit rng)
+      item = errands.held[errands.held.size - 1].item
+      expect request.starts_with("I enclose the {item.name} ")
+      handed_out.push(item)
+    }
+
+    expect errands.held.size == min(2, 7 - sent_home) and not errands.are_done()
+    errand = street.pick(edit rng, errands.held)
+    _ = errands.receive(lane, 1, errand.item, errand.owner, edit rng)
+  }
+
+  expect handed_out.sorted_by(item => Int(item)) == Item.all
+  expect errands.are_done() and not errands.has_room()
 }
