@@ -32,14 +32,9 @@ pub fn compose(
   ]
 
   if letters.size > 1 { opening.push("{letters.size} letters in one day!") }
-  if letters.last_where(letter => not letter.message.is_empty()) is some(letter) {
-    opening.push(temper.about_message(letter.message))
-  }
-
-  for former in Set.of(letters.filter_map(letter => letter.used_to_reach)) {
-    if former != writer {
-      opening.push(temper.about_old_address(mention(today, former, edit rng)))
-    }
+  if last_message(letters) is some(message) { opening.push(temper.about_message(message)) }
+  for former in former_addressees(letters, writer) {
+    opening.push(temper.about_old_address(mention(today, former, edit rng)))
   }
 
   var paragraphs: List<Text> = [opening.join(" ")]
@@ -57,6 +52,28 @@ pub fn compose(
   }
 
   Reply { writer, day, paragraphs, signature: directions.describe(today, writer, edit rng) }
+}
+
+fn last_message(letters: [Letter]) -> Text? {
+  claim (result is none) == every letter in letters { letter.message.is_empty() }
+  claim if result is some(message) {
+    not message.is_empty() and any at in 0..letters.size {
+      letters[at].message == message
+        and every later in at + 1..letters.size { letters[later].message.is_empty() }
+    }
+  }
+
+  letters.last_where(letter => not letter.message.is_empty())?.message
+}
+
+// Returns the other people whom these letters' addresses used to reach.
+fn former_addressees(letters: [Letter], writer: Person) -> Set<Person> {
+  claim every person: Person {
+    result.has(person)
+      == (person != writer and any letter in letters { letter.used_to_reach == person })
+  }
+
+  Set.of(letters.filter_map(letter => letter.used_to_reach).filter(former => former != writer))
 }
 
 fn mention(today: Street, person: Person, edit rng: random.Rng) -> Text {

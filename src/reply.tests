@@ -31,3 +31,39 @@ test "the gossip and the parcel point to two strangers, and the signature to the
 
   expect named == [[:edith], [:tobias], [:agnes]] or named == [[:tobias], [:edith], [:agnes]]
 }
+
+fn opening(writer: Person, letters: [Letter], known: [Person] = []) -> Text {
+  var rng = random.new(1)
+  var chores = Errands(edit rng)
+  compose(sample.lane(), 1, writer, letters, known, edit chores, edit rng).paragraphs[0]
+}
+
+// The sample street has somebody of every temper.
+fn anyone() -> Person { each(sample.lane().people) }
+
+test "a reply quotes the last message of the day, and no other" {
+  writer = anyone()
+  text = opening(writer, [letter("Tea?"), letter("Cake?"), letter("Gin?"), letter("")])
+  expect text.count("\"Gin?\"") == 1 and text.count("\"") == 2
+  expect text.contains("4 letters in one day")
+
+  silent = opening(writer, [letter("")])
+  expect not silent.contains("\"") and not silent.contains("in one day")
+}
+
+test "a reply says once whom each address used to reach, unless that's the writer" {
+  writer = anyone()
+  lane = sample.lane()
+  [first, second, ..] = lane.people.filter(person => person != writer) else panic("there are 14")
+  formers: List<Person?> = [first, none, writer, second, first]
+  text = opening(writer, formers.map(used_to_reach => Letter { ..letter(""), used_to_reach }))
+  expect sample.mentions(text)
+      .map(words => { description.residents(lane, address.read(words).description) })
+    == [[first], [second]]
+}
+
+test "only a first reply greets the player as a stranger" {
+  cora = sample.lane().people[2]
+  expect opening(cora, [letter("")]).starts_with("Dear stranger")
+  expect not opening(cora, [letter("")], known: [cora]).contains("stranger")
+}
