@@ -34,7 +34,9 @@
 - While the postman is asking, a line that isn't a command is taken as an answer, and a new letter
   needs its "to". A new letter, or sleep, takes the old one back.
 - Someone who gets several letters in a day writes one reply, and quotes only the last message.
-- A letter whose address last reached someone else is still delivered, and the reply says so.
+- A letter whose address last reached someone else is still delivered, and the reply says so. That
+  goes by the address with its answers, or if that's new, by the address before them. A `reply NAME`
+  counts as having last reached NAME.
 - On about half the nights, the village looks for a change that would send one of the player's
   latest addresses to somebody new.
 - A reply brings a new parcel while the player holds fewer than two. A parcel that reaches the wrong

@@ -128,7 +128,10 @@ fn Game.answer_or_write(edit self, words: Str, message: Str) -> List<Text> {
     amended = open.answered(words)
       else return @ask("That isn't one of the answers. You may also say 'dunno' or 'never mind'.")
 
-    return postman.says("Then I'll make it: {amended.address.text}.") + @hand_over(amended)
+    // The answer is part of the address, so the book may know it only now.
+    used_to_reach = @book.last_reached(amended.address) else amended.used_to_reach
+    return postman.says("Then I'll make it: {amended.address.text}.")
+      + @hand_over(Letter { ..amended, used_to_reach })
   }
 
   if not vocabulary.is_article(words.cut(' ').0) {

@@ -163,12 +163,82 @@ test "an old address reaches a new correspondent, who says whose it was" {
 
 test "a reply goes by the address in the book, and not by the name" {
   var game = game_after_the_spaniel_moved()
-  entry = game.book.find("edith") else panic("Edith has written")
-  game.book.record(Entry { ..entry, signed: address.read("the woman past the spaniel") })
+  game.set_signature("edith", "the woman past the spaniel")
   expect game.enter("book").contains("Edith Nettle, day 1: [the woman past the spaniel]")
   expect game.enter("reply to Agnes").contains("Reply to whom?")
   expect game.enter("reply Edith: Dear Edith").contains("Delivered")
   expect game.recipients() == "ida"
+}
+
+// Sleeps, and returns the names of those whom the first reply says its address used to mean.
+fn Game.formers_in_reply(edit self) -> Text {
+  today = @round.today
+  opening = @enter("sleep").cut_text("  |   | ").0
+  sample.mentions(opening)
+    .flat_map(text => description.residents(today, address.read(text).description))
+    .map(person => person.name.name)
+    .join(" ")
+}
+
+fn Game.set_signature(edit self, name: Str, text: Str) {
+  entry = @book.find(name) else panic("they have written")
+  @book.record(Entry { ..entry, signed: address.read(text) })
+}
+
+test "a reply that reaches someone new is told whose address it was" {
+  var game = game_after_the_spaniel_moved()
+  game.set_signature("edith", "the woman past the spaniel")
+  _ = game.enter("reply Edith: Dear Edith")
+  expect game.round.deliveries[0].letter.message == "Dear Edith"
+  expect game.recipients() == "ida" and game.formers_in_reply() == "edith"
+}
+
+test "a reply that reaches someone new after a question is told too" {
+  var game = game_after_the_spaniel_moved()
+  game.set_signature("edith", "the person with the spaniel")
+  expect game.enter("reply Edith").contains("man or woman?")
+  _ = game.enter("woman")
+  expect game.recipients() == "flora" and game.formers_in_reply() == "edith"
+}
+
+test "a reply that reaches the person it names mentions nobody else" {
+  var game = game_after_the_spaniel_moved()
+  game.set_signature("edith", "the youngest person")
+  _ = game.enter("reply Edith")
+  expect game.recipients() == "edith" and game.formers_in_reply() == ""
+}
+
+test "an old address is known again when an answer completes it" {
+  var game = sample_game(), moved = sample.lane()
+  for line in ["to the house with the terrier", "white", "sleep"] { _ = game.enter(line) }
+  moved.dogs[2].home = sample.east(4)
+  game.round = Round(moved)
+  for line in ["to the house with the terrier", "white"] { _ = game.enter(line) }
+  expect game.recipients() == "ida" and game.formers_in_reply() == "ravi"
+}
+
+test "over two months, a reply says so whenever its address last reached someone else" {
+  var game = Game(u32(each(0..3))), last_reached = Map<Text, street.Person>(), surprises = 0
+  for _ in 0..60 {
+    _ = game.enter("to the house opposite the terrier")
+    while game.round.query is some(open) { _ = game.enter(copy open.questions[0].choices[0].label) }
+
+    [delivery] = copy game.round.deliveries else {
+      _ = game.enter("sleep")
+      continue
+    }
+
+    written = delivery.letter.address.text
+    formers = game.formers_in_reply()
+    if last_reached.get(written) is some(former) {
+      expect formers == if former == delivery.recipient { "" } else { former.name.name }
+      if former != delivery.recipient { surprises += 1 }
+    }
+
+    last_reached[written] = delivery.recipient
+  }
+
+  expect surprises > 0
 }
 
 test "within a month, the house past the spaniel is somebody else" {
