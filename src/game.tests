@@ -241,6 +241,21 @@ test "over two months, a reply says so whenever its address last reached someone
   expect surprises > 0
 }
 
+// By luck alone, it would happen in about 25 of these games.
+test "an address often reaches somebody new the very next day" {
+  var stale = 0
+  for seed in 0..200 {
+    var game = Game.on(sample.lane(), random.new(seed))
+    for line in ["to the house past the spaniel", "sleep", "to the house past the spaniel"] {
+      _ = game.enter(line)
+    }
+
+    if game.recipients() is not "" | "edith" { stale += 1 }
+  }
+
+  expect 70 <= stale <= 120
+}
+
 test "within a month, the house past the spaniel is somebody else" {
   var game = Game(u32(each(0..20)))
   for _ in 0..30 {

@@ -1,7 +1,7 @@
 // What changes on the street overnight: one dog moves, and one door is painted.
 import random
 import ./directions
-import ./street { Paint, Plot, Street, pick }
+import ./street { Dog, House, Paint, Plot, Street, pick }
 
 // `dog` and `house` are positions in the street's lists.
 pub data Change { dog: Size, new_home: Plot, house: Size, new_paint: Paint }
@@ -11,6 +11,10 @@ const tries_at_mischief = 24
 
 // On some nights the village looks for a change that the player will notice.
 pub fn choose(today: Street, edit rng: random.Rng, is_noticed: fn(Street) -> Bool) -> Change {
+  // Every night, a dog goes to another house and a door gets another color.
+  claim result.dog < today.dogs.size and result.new_home != today.dogs[result.dog].home
+  claim result.house < today.houses.size and result.new_paint != today.houses[result.house].paint
+
   if rng.chance(chance_of_mischief) {
     for _ in 0..tries_at_mischief {
       change = draw(today, edit rng)
@@ -35,6 +39,15 @@ fn draw(today: Street, edit rng: random.Rng) -> Change {
 pub fn Change.applied_to(self, today: Street) -> Street {
   // People stay as they are, and where they are.
   claim result.people == today.people
+
+  // That dog and that door change, and nothing else does.
+  claim result.dogs.size == today.dogs.size and every at, dog in today.dogs {
+    result.dogs[at] == if at == @dog { Dog { ..dog, home: @new_home } } else { dog }
+  }
+
+  claim result.houses.size == today.houses.size and every at, house in today.houses {
+    result.houses[at] == if at == @house { House { ..house, paint: @new_paint } } else { house }
+  }
 
   var tomorrow = copy today
   tomorrow.dogs[@dog].home = @new_home

@@ -21,3 +21,27 @@ test "the news says who lost the dog, who gained it and who painted" (seed: u32)
       .map(one => one.name)
   }) == [[:percy], [:ida], [:hester]]
 }
+
+// The spaniel is one of five dogs, so it would move on 200 nights in 1,000 by luck alone. Looking
+// for that on half the nights makes it 600, give or take 16.
+test "on about half the nights, the village looks for a change that will be noticed" {
+  var rng = random.new(1), noticed = 0
+  lane = sample.lane()
+  for _ in 0..1000 {
+    if choose(lane, edit rng, next => next.dogs[1] != lane.dogs[1]).dog == 1 { noticed += 1 }
+  }
+
+  expect 550 <= noticed <= 650
+}
+
+test "any dog may go to any other house, and any door may get any other color" {
+  var rng = random.new(1), moves = Set<(Int, Plot)>(), coats = Set<(Int, Paint)>()
+  lane = sample.lane()
+  for _ in 0..1000 {
+    change = choose(lane, edit rng, _ => false)
+    moves.add((change.dog, change.new_home))
+    coats.add((change.house, change.new_paint))
+  }
+
+  expect moves.size == 5 * 11 and coats.size == 12 * 4
+}
