@@ -4,13 +4,14 @@ import ./address
 import ./book { Book, Entry }
 import ./command { Command }
 import ./description
+import ./directions { picks_out }
 import ./errands { Errands, Item }
 import ./help
 import ./night
 import ./post { Letter, Round }
 import ./postman
 import ./reply { Reply }
-import ./street { Street }
+import ./street { Person, Street }
 import ./view
 import ./vocabulary
 
@@ -37,6 +38,24 @@ fn Game.day(self) -> Int { @past.size + 1 }
 
 // Returns the lines to print.
 pub fn Game.respond(edit self, request: Command) -> List<Text> {
+  // Until the player sleeps, the street stands still, and no delivery is taken back.
+  claim if request is not :sleep {
+    @round.today == old @round.today
+      and @past == old @past
+      and @chores == old @chores
+      and (@round.deliveries == old @round.deliveries
+        or (@round.deliveries.last() is some(added)
+          and @round.deliveries == old @round.deliveries + [added]))
+  }
+
+  // A new day starts with no letters, and yesterday's street is kept as it was.
+  claim if request is :sleep {
+    @round.deliveries.is_empty()
+      and @round.query is none
+      and @past == old @past + [old @round.today]
+      and @round.today.people == old @round.today.people
+  }
+
   match request {
     :nothing => []
     :write(directions, message) => @write(directions, message)
@@ -108,6 +127,17 @@ fn Game.ending(self) -> List<Text> {
 
 // Everyone who got a letter today writes one reply, before the street changes.
 fn Game.collect_replies(edit self) -> List<Reply> {
+  claim every person: Person {
+    result.count(answer => answer.writer == person)
+      == if @round.deliveries.any(delivery => delivery.recipient == person) { 1 } else { 0 }
+  }
+
+  claim every answer in result {
+    answer.day == @past.size + 1 and picks_out(@round.today, answer.signature, answer.writer)
+  }
+
+  claim @round == old @round and @past == old @past
+
   var replies = List<Reply>()
   for writer, deliveries in @round.deliveries.group_by(delivery => delivery.recipient) {
     letters = deliveries.map(delivery => delivery.letter)

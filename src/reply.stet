@@ -20,7 +20,8 @@ pub fn compose(
   edit chores: Errands,
   edit rng: random.Rng,
 ) -> Reply {
-  claim result.writer == writer and directions.picks_out(today, result.signature, writer)
+  claim result.writer == writer and result.day == day
+  claim directions.picks_out(today, result.signature, writer)
 
   temper = voice.temper(writer)
   var opening: List<Text> = [
