@@ -81,26 +81,33 @@ test "true answers bring a letter to anyone at all" (seed: u32, index: u8) {
   expect game.round.deliveries.map(delivery => delivery.recipient) == [meant]
 }
 
-test "a player who reads each question and tells the truth reaches the person they meant" (
-  seed: u32,
-  index: u8,
-  hesitations: u8,
-) {
+// Reads each question and tells the truth, after saying "dunno" a few times. Returns all that he
+// said.
+fn write_truthfully(seed: u32, index: u8, hesitations: u8) -> Text {
   var game = Game(seed)
   today = game.round.today
   meant = today.people[Int(index) % today.people.size]
-  var said = game.enter("to the person")
+  var envelope = "the person", said = game.enter("to the person"), transcript = ""
 
   // He has seven questions at first, and any of them may be the one that's answered.
   for _ in 0..hesitations % 7 { said = game.enter("dunno") }
   while said.cut_text("people who fit. ").1 is some(asked) {
-    answer = player.true_answers(today, meant, asked.cut(':').0)[0]
+    transcript.add(said)
+    answer = player.true_answers(today, meant, envelope, asked.cut(':').0)[0]
     said = game.enter(answer)
-    expect said.contains("Then I'll make it")
+    amended = said.cut_text("Then I'll make it: ").1 else panic("he refused a true answer")
+    envelope = amended.cut('.').0
   }
 
   expect game.round.deliveries.map(delivery => delivery.recipient) == [meant]
+  transcript
 }
+
+test "a truthful player reaches the person they meant" (seed: u32, index: u8, hesitations: u8) {
+  _ = write_truthfully(seed, index, hesitations)
+}
+
+expect write_truthfully(6437, 0, 0).contains("Which collie")  // He may query his own words.
 
 test "the street changes overnight, and earlier days can be looked up" {
   var game = sample_game()

@@ -76,17 +76,6 @@ test "on any street, each answer leaves fewer, and means what the envelope says"
   }
 }
 
-fn Question.heard_as(self) -> Text { @text().cut(':').0 }
-
-// Returns the answers that keep a person in the running.
-fn Question.answers_keeping(self, today: Street, person: Person) -> Set<Text> {
-  Set.of(
-    @choices
-      .filter(choice => residents(today, choice.address.description).has(person))
-      .map(choice => choice.label)
-  )
-}
-
 test "he has a question about each thing that tells people apart, the most even first" {
   expect asked("the person") == [
     "Which side of the lane: west or east?",
@@ -99,50 +88,43 @@ test "he has a question about each thing that tells people apart, the most even 
   ]
 }
 
-test "an answer about the recipient keeps just those of whom it's true" (
-  seed: u32,
-  homes: [street.Plot; 8],
-) {
-  today = sample.with_dogs_at(seed, homes)
-  for text in ["the person", vague[Int(seed) % vague.size]] {
-    envelope = address.read(text)
-    candidates = residents(today, envelope.description)
-    if candidates.size < 2 { continue }
+fn expect_true_answers_keep(today: Street, envelope: Address, question: Question) {
+  wording = question.text().cut(':').0
+  for meant in residents(today, envelope.description) {
+    keeping =
+      question.choices.filter(choice => residents(today, choice.address.description).has(meant))
+    truths = player.true_answers(today, meant, envelope.text, wording)
+    expect Set.of(keeping.map(choice => choice.label)) == Set.of(truths)
+  }
+}
 
+test "an answer keeps just those of whom it's true" (seed: u32, homes: [street.Plot; 8]) {
+  today = sample.with_dogs_at(seed, homes)
+  for text in [
+    "the person",
+    "the woman",
+    "the house with a dog",
+    "the person opposite the dog",
+    "the person with a terrier",
+    "the house opposite the terrier",
+  ] {
+    envelope = address.read(text)
+    if residents(today, envelope.description).size < 2 { continue }
     for question in questions(today, envelope) {
-      wording = question.heard_as()
-      if wording is "Which dog" | "Which terrier" { continue }  // The next test has these.
-      for meant in candidates {
-        expect question.answers_keeping(today, meant)
-          == Set.of(player.true_answers(today, meant, wording))
-      }
+      expect_true_answers_keep(today, envelope, question)
     }
   }
 }
 
-test "an answer about a vague word keeps just those of whom it's true" (
+test "that holds for a question about the recipient, whatever the envelope says" (
   seed: u32,
   homes: [street.Plot; 8],
 ) {
   today = sample.with_dogs_at(seed, homes)
-  for (link, word) in [("with", "dog"), ("opposite", "dog"), ("opposite", "terrier")] {
-    envelope = address.read("the person {link} the {word}")
-    candidates = residents(today, envelope.description)
-    if candidates.size < 2 { continue }
-
-    question = questions(today, envelope).first_where(each => each.heard_as() == "Which {word}")
-      else continue
-    for meant in candidates {
-      plot = if link == "with" { meant.home } else { player.across_from(meant.home) }
-      dogs = today.dogs.filter(dog => dog.home == plot)
-      truths = if word == "dog" {
-        dogs.map(dog => "{dog.breed.name}")
-      } else {
-        dogs.filter(dog => dog.breed == :terrier).map(dog => "{dog.coat.name}")
-      }
-
-      expect question.answers_keeping(today, meant) == Set.of(truths)
-    }
+  envelope = address.read(vague[Int(seed) % vague.size])
+  if residents(today, envelope.description).size < 2 { return }
+  for question in questions(today, envelope).filter(each => each.subject is :recipient(_)) {
+    expect_true_answers_keep(today, envelope, question)
   }
 }
 
