@@ -1,9 +1,4 @@
-import ./sample
-
-// Returns the first names of those who fit on the sample street.
-fn who(text: Str) -> Text {
-  description.residents(sample.lane(), read(text).description).map(one => one.name.name).join(" ")
-}
+import ./sample { who }
 
 test "the spec's envelope, and its title" {
   expect who("the widow opposite the house with the loudest terrier") == ""
@@ -77,6 +72,14 @@ test "what can't be read is refused, with the reason" {
   expect read("the widow not nearest the pug") fails :lost_at("nearest")
   expect read("the widow opposite") fails :unfinished("opposite")
   expect read("the widow opposite (the pug") fails :unfinished("pug")
+}
+
+test "he takes every word seriously, so none may be left over" {
+  expect read("the beekeeper near the pug") fails :lost_at("near")
+  expect read("the widow opposite the pug probably") fails :lost_at("probably")
+  expect read("the widow, with a dog the baker") fails :lost_at("the")
+  expect read("the widow opposite the pug)") fails :lost_at(")")
+  expect read("the beekeeper 12") fails :house_number
 }
 
 test "the longest address is read, and a longer one isn't" {

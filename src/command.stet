@@ -62,6 +62,20 @@ test "a parcel" {
   expect parse("send hat to the widow") == :send("hat", "the widow", "")
 }
 
+test "every way to post something keeps its message" {
+  for start in ["to", "write", "write to", "send to", "send letter to", "send a letter to"] {
+    expect parse("{start} the widow: Tea?") == :write("the widow", "Tea?")
+  }
+
+  for start in ["send", "send the"] {
+    expect parse("{start} hat to the widow: Tea?") == :send("hat", "the widow", "Tea?")
+  }
+
+  for start in ["reply", "reply to"] {
+    expect parse("{start} Ida Crake: Tea?") == :reply("ida crake", "Tea?")
+  }
+}
+
 test "other lines" {
   expect parse(" \t") == :nothing
   expect parse(" LOOK ") == :look

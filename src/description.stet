@@ -79,6 +79,18 @@ pub fn Relation.holds(self, thing: Thing, anchor: Thing) -> Bool {
   // Nothing is its own company or its own neighbor.
   claim if thing == anchor { not result }
 
+  // What each one means between houses. Only "opposite" crosses the lane.
+  claim if thing.plot() is some(here) and anchor.plot() is some(there) {
+    result == match self {
+      :at => here == there and thing != anchor
+      :opposite => here.side != there.side and here.row == there.row
+      :past(doors) => here.side == there.side and here.row == there.row + doors
+      :before(doors) => here.side == there.side and here.row == there.row - doors
+      :beside(doors) =>
+        here.side == there.side and (here.row == there.row + doors or here.row == there.row - doors)
+    }
+  }
+
   along = thing.row() - anchor.row()
   if are_across_the_lane(thing, anchor) { return self is :opposite and along == 0 }
   match self {

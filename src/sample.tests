@@ -9,6 +9,8 @@
 //   purple  -                 Hester      | 6 |  red     -                Tobias
 //                                    the pond
 import random
+import ./address
+import ./description
 import ./street { Dog, House, Paint, Person, Plot, Row, Street }
 
 pub fn west(row: Row) -> Plot { Plot { side: :west, row } }
@@ -55,6 +57,11 @@ pub fn lane() -> Street {
       Dog { breed: :collie, coat: :white, bark: 8, home: east(5) },
     ],
   }
+}
+
+// Returns the first names of those who fit on the sample street.
+pub fn who(text: Str) -> Text {
+  description.residents(lane(), address.read(text).description).map(one => one.name.name).join(" ")
 }
 
 pub fn generated(seed: u32) -> Street {
