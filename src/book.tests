@@ -27,3 +27,20 @@ test "the book is misled only when an address finds exactly one other person" {
   expect book_with_edith().is_misled_by(sample.lane(), tomorrow)
   expect not book_with_edith().is_misled_by(tomorrow, tomorrow)
 }
+
+test "one misleading address is enough, whether it was signed or used" {
+  var book = book_with_edith(), tomorrow = sample.lane()
+  tomorrow.dogs[1].home = sample.east(3)
+  hester = address.read("the beekeeper")
+  book.record(Entry { person: sample.lane().people[12], day: 1, signed: hester, used: hester })
+  expect book.is_misled_by(sample.lane(), tomorrow)
+
+  edith = book.find("edith") else panic("Edith has written")
+  book.record(Entry { ..edith, signed: edith.used, used: edith.signed })
+  expect book.is_misled_by(sample.lane(), tomorrow)
+}
+
+test "no two villagers share a first name or a surname, so a name finds one entry" {
+  words = street.Name.all.flat_map(name => name.text.words().map(word => "{word}"))
+  expect Set.of(words).size == words.size
+}

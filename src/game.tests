@@ -51,6 +51,16 @@ test "a question outlasts a look and a stray answer, but not a new letter" {
   expect game.recipients() == "ravi"
 }
 
+test "any new letter takes the old one back, even if it can't be sent" {
+  var game = sample_game()
+  _ = game.enter("to the house with the terrier")
+  _ = game.enter(
+    each("to the pond", "to the widow with the pug", "reply Ida", "send hat to the widow")
+  )
+  expect game.enter("white").contains("isn't a command")
+  expect game.recipients() == ""
+}
+
 test "the player may not know, or may give up" {
   var game = sample_game()
   _ = game.enter("to the house before the spaniel")
@@ -146,6 +156,42 @@ test "recipients write back once, the next morning, and then appear on the map" 
   expect not game.enter("sleep").contains("written on")
 }
 
+test "each reply answers its own writer's letters, and knows whether they've met" {
+  var game = sample_game()
+  for line in [
+    "to the barefoot widow: Tea?",
+    "to the purple door: Gin?",
+    "to the barefoot widow: Jam?",
+  ] {
+    _ = game.enter(line)
+  }
+
+  [cora, hester, _] = game.enter("sleep")
+      .replace("   | ", " ")
+      .split_text("'---")
+      .map(text => "{text}") else {
+    panic("two people wrote")
+  }
+
+  expect cora.contains("Cora Lumley") and cora.contains("Dear stranger")
+  expect cora.contains("\"Jam?\"") and not cora.contains("Tea?") and not cora.contains("Gin?")
+  expect hester.contains("Hester Vane") and hester.contains("\"Gin?\"")
+
+  _ = game.enter("to the barefoot widow")
+  expect not game.enter("sleep").contains("Dear stranger")
+}
+
+test "the book keeps the address that each person last signed with" {
+  var game = sample_game()
+  expect game.enter("book").contains("empty")
+  for day in 1..=2 {
+    _ = game.enter("to the beekeeper")
+    signature =
+      sample.mentions(game.enter("sleep").cut_text("'---").0).last() else panic("it's signed")
+    expect game.enter("book").ends_with("Hester Vane, day {day}: [{signature}]")
+  }
+}
+
 // Edith has written back from the house past the spaniel, which has since moved to just before Ida.
 fn game_after_the_spaniel_moved() -> Game {
   var game = sample_game(), moved = sample.lane()
@@ -197,6 +243,13 @@ test "a reply that reaches someone new is told whose address it was" {
   game.set_signature("edith", "the woman past the spaniel")
   _ = game.enter("reply Edith: Dear Edith")
   expect game.round.deliveries[0].letter.message == "Dear Edith"
+  expect game.recipients() == "ida" and game.formers_in_reply() == "edith"
+}
+
+test "so is a letter to a signature that was copied out by hand" {
+  var game = game_after_the_spaniel_moved()
+  game.set_signature("edith", "the woman past the spaniel")
+  _ = game.enter("to [the woman past the spaniel]")
   expect game.recipients() == "ida" and game.formers_in_reply() == "edith"
 }
 
@@ -292,7 +345,14 @@ test "the game is won by reading each parcel's address on the day it was written
   var game = Game(seed), endings = 0
   _ = game.enter("to the oldest person")
   for _ in 0..10 {
-    endings += game.enter("sleep").count("voted you an address")
+    morning = game.enter("sleep")
+    endings += morning.count("voted you an address")
+    if morning.contains("voted you an address") {
+      expect game.chores.are_done()
+      expect morning.contains("in {game.day() - 1} days and with 0 wrong doors")
+      expect morning.contains("you know {game.book.people().size} of your 16 neighbors")
+    }
+
     for errand in copy game.chores.held {
       then = game.past[errand.day - 1]
       [owner] = description.residents(then, address.read(errand.address).description) else {
@@ -347,6 +407,26 @@ fn fit_count(today: Street, text: Str) -> Int {
   description.residents(today, address.read(text).description).size
 }
 
+fn home_of(today: Street, text: Str) -> street.Plot {
+  [person] = description.residents(today, address.read(text).description) else {
+    panic("'{text}' doesn't fit one person")
+  }
+
+  person.home
+}
+
+// The news has to agree with what's different between the two streets.
+fn expect_true_news(news: Str, before: Street, after: Street) {
+  dog = (before.dogs.find_where(each => not after.dogs.has(each))) else panic("no dog moved")
+  door = (before.houses.find_where(each => not after.houses.has(each))) else panic("no new paint")
+  expect news.starts_with(". The {before.dogs[dog].text()} has left [")
+  expect news.contains(
+    "door {after.houses[door].paint.name}. It was {before.houses[door].paint.name}."
+  )
+  expect sample.mentions(news).first_items(3).map(text => home_of(after, text))
+    == [before.dogs[dog].home, after.dogs[dog].home, after.houses[door].plot]
+}
+
 fn Game.sleep_and_check(edit self) {
   evening = copy @round
   for delivery in evening.deliveries {
@@ -363,6 +443,14 @@ fn Game.sleep_and_check(edit self) {
 
   for text in sample.mentions(letters) { expect fit_count(evening.today, text) == 1 }
   for text in sample.mentions(rest).first_items(3) { expect fit_count(@round.today, text) == 1 }
+  expect_true_news(rest, evening.today, @round.today)
+
+  // The morning lists each parcel, with directions that led to its owner on the day that it gives.
+  for errand in @chores.held {
+    expect rest.contains("The {errand.item.name} is for")
+    expect rest.contains("[{errand.address}],")
+    expect picks_out(@past[errand.day - 1], errand.address, errand.owner)
+  }
 
   items = @chores.held.map(errand => errand.item) + @chores.returned
   expect Set.of(items).size == items.size

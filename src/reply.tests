@@ -67,3 +67,18 @@ test "only a first reply greets the player as a stranger" {
   expect opening(cora, [letter("")]).starts_with("Dear stranger")
   expect not opening(cora, [letter("")], known: [cora]).contains("stranger")
 }
+
+test "people write of their own dogs, and send parcels only to other houses" (seed: u32) {
+  var rng = random.new(seed)
+  lane = sample.lane()
+  for writer in lane.people {
+    var chores = Errands(edit rng)
+    answer = compose(lane, 1, writer, [letter("")], lane.people, edit chores, edit rng)
+    expect chores.held[0].owner.home != writer.home
+
+    own_news = answer.paragraphs[1].cut('[').0
+    for dog in lane.dogs {
+      if own_news.contains(dog.text()) { expect dog.home == writer.home }
+    }
+  }
+}
