@@ -40,3 +40,64 @@ test "any look and role can be read back" {
   today.people = [Person { ..today.people[0], look, role }]
   expect picks_out(today, "the {look.name} {role.name} with the red door", today.people[0])
 }
+
+// `describe` passes over a way that's false, so a slip here would only make the letters duller.
+test "every way to describe a home is true of it" (seed: u32, homes: [Plot; 8]) {
+  today = sample.with_dogs_at(seed, homes)
+  person = today.people[Int(seed) % today.people.size]
+  for way in direct_ways(today, person.home) + roundabout_ways(today, person.home) {
+    expect description.residents(today, address.read("the person {way}").description).has(person)
+  }
+}
+
+test "each name for a dog means that dog alone" (seed: u32) {
+  today = sample.generated(seed)
+  for dog in today.dogs {
+    for name in names_for(today, dog) {
+      expect description.residents(today, address.read("the owner of {name}").description)
+        == today.people.filter(person => person.home == dog.home)
+    }
+  }
+}
+
+test "the ways to describe Percy's house" {
+  expect direct_ways(sample.lane(), sample.west(2)) == [
+    "with the blue door",
+    "with the spaniel",
+    "past a red door",
+    "past the black terrier",
+    "past the quietest terrier",
+    "opposite a green door",
+    "opposite the white terrier",
+    "opposite the loudest terrier",
+    "before a green door",
+  ]
+
+  expect roundabout_ways(sample.lane(), sample.west(2)) == [
+    "past the house with the black terrier",
+    "past the house with the quietest terrier",
+    "opposite the house with the white terrier",
+    "opposite the house with the loudest terrier",
+    "before the green door before the pug",
+    "before the fiddler before the pug",
+  ]
+}
+
+test "descriptions vary, some are nested, and they go by the street when they can" {
+  var rng = random.new(1)
+  lane = sample.lane()
+  percy = lane.people[3]
+  texts = List.filled_by(400, _ => describe(lane, percy, edit rng))
+  for way in direct_ways(lane, percy.home) + roundabout_ways(lane, percy.home) {
+    expect texts.has("the baker {way}") or not picks_out(lane, "the baker {way}", percy)
+  }
+
+  expect 60 <= texts.count(text => text.words().count() > 6) <= 140
+  expect texts.all(text => not text.contains("freckled"))
+}
+
+test "a word can be avoided" (seed: u32) {
+  var rng = random.new(seed)
+  lane = sample.lane()
+  expect not describe(lane, lane.people[3], edit rng, avoiding: "terrier").contains("terrier")
+}

@@ -61,6 +61,15 @@ test "any new letter takes the old one back, even if it can't be sent" {
   expect game.recipients() == ""
 }
 
+test "a full envelope still gets there, by guesses that he squeezes in" {
+  var game = sample_game()
+  expect game.enter("to the widow" + " opposite the door".repeat(66))
+    .contains("freckled widow: yes")
+  expect game.enter("no").contains("barefoot widow: yes")
+  expect game.enter("no").contains("Delivered")
+  expect game.enter("sleep").contains("Ida Crake")
+}
+
 test "the player may not know, or may give up" {
   var game = sample_game()
   _ = game.enter("to the house before the spaniel")

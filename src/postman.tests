@@ -7,6 +7,8 @@ test "when nobody fits, he says which part let him down" {
     == "Nobody fits. I've looked, and I can't find 'the poodle' today."
   expect excuse("the man past the widow with the pug")
     == "Nobody fits. I can find 'the pug', but not 'the widow with the pug'."
+  expect excuse("the man past the pug and opposite the poodle")
+    == "Nobody fits. I've looked, and I can't find 'the poodle' today."
   expect excuse("the widow, with the pug") == "Nobody fits all of that at once, not today."
 }
 

@@ -25,6 +25,22 @@ test "he doesn't query a word if that would bring in somebody new" {
   expect not asked("the house next to the loudest terrier").any(text => text.contains("terrier:"))
 }
 
+test "he doesn't query a word that's used twice" {
+  expect not asked("the house with a dog, not past a dog")
+    .any(text => text.starts_with("Which dog"))
+  expect asked("the house with a dog, not past a pug")[0].starts_with("Which dog")
+}
+
+test "he asks a usual question only if all of its answers fit on the envelope" {
+  // These have 195 words and 196. "On the west side" takes five more, with its comma.
+  nearly_full = "widow" + " opposite the door".repeat(64) + ", widow"
+  expect asked(nearly_full).has("Which side of the lane: west or east?")
+  expect not asked("the {nearly_full}").any(text => text.starts_with("Which side"))
+
+  // "Opposite a pug" would fit here, but "not opposite a dog" wouldn't.
+  expect not asked("the {nearly_full}").any(text => text.starts_with("What dog lives"))
+}
+
 test "there's still a question when the envelope is full" {
   expect asked("the widow" + " opposite the door".repeat(66))
     == ["Do you mean the freckled widow: yes or no?"]
@@ -38,6 +54,11 @@ test "an answer is written on the envelope" {
 
   for reply in ["", "brown", "not the white one", "black or white"] {
     expect terrier.choice_named(reply) is none
+  }
+
+  own_dog = ask_about(address.read("the widow"), :own_dog)
+  for reply in ["none", "no", "no dog"] {
+    expect own_dog.choice_named(reply)?.address.text == "the widow, without a dog"
   }
 
   expect first_question("the widow").choice_named("blue door")?.address.text
