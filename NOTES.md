@@ -14,9 +14,11 @@
 2. Every description that a villager writes picks out exactly one person, the one they meant, on
    the day that they wrote it.
 3. When several people fit, the postman has a question. Every answer that he offers leaves fewer of
-   them, never none and never somebody new, and each of them is left by some answer.
+   them, never none and never somebody new, and each of them is left by some answer. An answer
+   that's true of the person I mean always leaves them.
 4. Everyone who gets a letter from me writes back the next morning, and nobody else does.
 5. The same seed and the same lines give the same game, and nothing that I type crashes it.
+6. Each parcel is in exactly one place: still lent, held by me or returned to its owner.
 
 ## Other rules that a player would notice
 - The street has twelve houses in two facing rows, sixteen residents and eight dogs. People never
@@ -30,7 +32,7 @@
   crossing the lane as one door, and a tie fits everyone in it.
 - Parentheses group part of an address.
 - An address has at most 200 words, counting commas and parentheses. The spec has no such limit, but
-  it keeps nesting from overflowing the stack.
+  it keeps nesting from overflowing the stack. Only the postman's yes-or-no guesses may go past it.
 - While the postman is asking, a line that isn't a command is taken as an answer, and a new letter
   needs its "to". A new letter, or sleep, takes the old one back.
 - Someone who gets several letters in a day writes one reply, and quotes only the last message.
