@@ -55,6 +55,11 @@ test "denials, fillers and clauses" {
   expect who("whoever lives two doors past the spaniel") == "wilf"
 }
 
+test "no denies one noun, and not the one after and" {
+  expect who("the widow with no dog and a blue door") == "cora"
+  expect who("the doctor who has no terrier and a blue door") == "june"
+}
+
 test "an address is tidied" {
   expect read(" [The  baker's NEIGHBOR] ,next-door to ( the pug ).").text
     == "the baker's neighbor, next door to (the pug)"
