@@ -1,0 +1,110 @@
+// Says a few things about a recipient, in the ways that English has to join them, and checks that
+// the address fits just the people of whom they're all true. What's true is worked out from the
+// street, with none of the code that reads an address.
+import random
+import ./address
+import ./description
+import ./sample
+import ./street { Paint, Person, Plot, Street, pick }
+
+type Place = own | opposite | past
+type Mark = dog | terrier | door(Paint)
+
+// There is, or isn't, such a thing at that place.
+data Fact { place: Place, mark: Mark, is_denied: Bool }
+
+fn Place.link(self) -> Str {
+  if self is :own { "with" } else { @name }
+}
+
+fn Place.has(self, home: Plot, plot: Plot) -> Bool {
+  match self {
+    :own => plot == home
+    :opposite => plot.row == home.row and plot.side != home.side
+    :past => plot.row == home.row - 1 and plot.side == home.side
+  }
+}
+
+fn Mark.noun(self) -> Text {
+  match self {
+    :dog => "dog"
+    :terrier => "terrier"
+    :door(paint) => "{paint.name} door"
+  }
+}
+
+fn Fact.is_true_of(self, today: Street, person: Person) -> Bool {
+  plots = match @mark {
+    :dog => today.dogs.map(dog => dog.home)
+    :terrier => today.dogs.filter(dog => dog.breed == :terrier).map(dog => dog.home)
+    :door(paint) => today.houses.filter(house => house.paint == paint).map(house => house.plot)
+  }
+
+  plots.any(plot => @place.has(person.home, plot)) != @is_denied
+}
+
+fn draw_fact(edit rng: random.Rng) -> Fact {
+  paint = pick(edit rng, Paint.all)
+  Fact {
+    place: pick(edit rng, Place.all),
+    mark: pick(edit rng, [Mark.dog, :terrier, :door(paint)]),
+    is_denied: rng.chance(0.5),
+  }
+}
+
+// A way to say a fact, such as "not opposite" and "a dog".
+data Wording { link: Text, object: Text }
+
+// The plainest comes first.
+fn Fact.wordings(self) -> List<Wording> {
+  link = @place.link()
+  object = "a {@mark.noun()}"
+  if not @is_denied { return [Wording { link, object }] }
+  [
+    Wording { link: "not {link}", object },
+    Wording { link, object: "no {@mark.noun()}" },
+    Wording { link: if @place is :own { "without" } else { "not {link}" }, object },
+  ]
+}
+
+fn plainly(facts: [Fact]) -> Text {
+  facts.map(fact => "{fact.wordings()[0].link} {fact.wordings()[0].object}").join(", ")
+}
+
+fn freely(facts: [Fact], edit rng: random.Rng) -> Text {
+  var text = "", last_link = ""
+  for at, fact in facts {
+    Wording { link, object } = pick(edit rng, fact.wordings())
+    join = if at == 0 { "" } else { pick(edit rng, [" and", " and", ",", ", and"]) }
+
+    // As in "with a pug and a red door", a link needn't be said twice.
+    is_shared = link == last_link and join == " and" and rng.chance(0.7)
+    text.add(if is_shared { " and {object}" } else { "{join} {link} {object}" })
+    last_link = link
+  }
+
+  text
+}
+
+// He may refuse a turn of phrase, but he may not take it to mean something else.
+test "an address that he accepts fits just the people of whom it's true" (seed: u32) {
+  var rng = random.new(seed)
+  today = sample.generated(seed)
+  for _ in 0..100 {
+    facts = List.filled_by(1 + rng.below(3), _ => draw_fact(edit rng))
+    meant = today.people.filter(person => facts.all(fact => fact.is_true_of(today, person)))
+    expect_to_fit(today, address.read("the person {plainly(facts)}"), meant)
+
+    envelope = address.read("the person{freely(facts, edit rng)}") catch _ { continue }
+    expect_to_fit(today, envelope, meant)
+  }
+}
+
+fn expect_to_fit(today: Street, envelope: address.Address, meant: [Person]) {
+  fitting = description.residents(today, envelope.description)
+  if fitting != meant {
+    panic("'{envelope.text}' fits {names(fitting)}, but is true of {names(meant)}")
+  }
+}
+
+fn names(people: [Person]) -> List<street.Name> { people.map(person => person.name) }
