@@ -30,6 +30,8 @@
 - Nothing is "with" or "next door to" itself, so "the baker with a baker" needs two bakers.
 - "Loudest" and "oldest" compare only those that fit the rest of their phrase. "Nearest" counts
   crossing the lane as one door, and a tie fits everyone in it.
+- After "and", "not" and "without" carry over, so "without a pug and a red door" has neither. "No"
+  doesn't, so "with no pug and a red door" has a red door.
 - Parentheses group part of an address.
 - An address has at most 200 words, counting commas and parentheses. The spec has no such limit, but
   it keeps nesting from overflowing the stack. Only the postman's yes-or-no guesses may go past it.

@@ -3,7 +3,7 @@
 //   address = recipient { "," ( links | ["not"] recipient ) }
 //   phrase  = "(" phrase ")" | [article] head { "'s" head } links
 //   head    = { adjective | rank } noun [ "of" phrase ]
-//   links   = { ["and"] ["not"] link [phrase] | "and" phrase }
+//   links   = { ["and"] ["not"] link [["no"] phrase] | "and" ["no"] phrase }
 //
 // A link describes the noun just before it. After "and", it describes the same noun as the last
 // link did. After a comma, it describes the recipient.
@@ -179,18 +179,21 @@ fn Reader.links(edit self, take subject: Description) -> Description {
     is_joined = last is not none and @eat("and")
     @skip_filler()
     if @is_at_link() {
-      is_denied = @eat("not")
+      has_not = @eat("not")
       (link, size) = vocabulary.leading_link(@words[@at..]) else panic("a link was just seen")
-      if is_denied and link is :nearest { fail @complaint() }
+      if has_not and link is :nearest { fail @complaint() }
       @at += size
-      last = (link, is_denied)
+      last = (link, has_not)
     } else if @at == start {
       break
     } else if not is_joined or last is some((:side(_), _)) {
       fail @complaint()
     }
 
-    (link, is_denied) = last else panic("there's a new link, or the last one is repeated")
+    (link, has_not) = last else panic("there's a new link, or the last one is repeated")
+
+    // "No" belongs to its noun, so it isn't repeated with the link in "with no dog and a red door".
+    is_denied = has_not or (link is :placed(_) and @eat("no"))
     needed = @phrases.size
     condition: Description = match link {
       :placed(relation) => :placed(relation, @phrase().description)

@@ -58,6 +58,10 @@ test "denials, fillers and clauses" {
 test "no denies one noun, and not the one after and" {
   expect who("the widow with no dog and a blue door") == "cora"
   expect who("the doctor who has no terrier and a blue door") == "june"
+  expect who("the widow with a yellow door and no dog") == "ida"
+  expect who("the widow opposite no pug and a terrier") == "cora"
+  expect read("the widow without a pug and no terrier") fails :lost_at("no")
+  expect read("the widow not with no dog") fails :lost_at("no")
 }
 
 test "an address is tidied" {

@@ -13,7 +13,12 @@ test "when nobody fits, he says which part let him down" {
 }
 
 test "he doesn't blame something that the address denies" {
-  for denial in ["without a poodle", "not past a poodle", "not the man with a poodle"] {
+  for denial in [
+    "without a poodle",
+    "with no poodle",
+    "not past a poodle",
+    "not the man with a poodle",
+  ] {
     expect not excuse("the widow, {denial}, with the pug").contains("poodle")
   }
 }

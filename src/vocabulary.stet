@@ -50,7 +50,7 @@ pub type Link = placed(Relation) | without | nearest | side(Side)
 
 // Where one spelling begins with another, the longer has to come first.
 const spellings: List<(Text, Link)> = [
-  ("without | with no | has no", :without),
+  ("without", :without),
   ("with | at | in | behind | has | owns | keeps", :placed(:at)),
   ("opposite to | opposite | facing | across from", :placed(:opposite)),
   ("across the lane from | across the street from | across the road from", :placed(:opposite)),

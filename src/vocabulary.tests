@@ -32,7 +32,7 @@ test "each way to say without, nearest and a side" {
 }
 
 test "no link is left out of the two tests above" {
-  expect links.size == seen_from_the_pug.sum(((choices, _)) => choices.split('|').count()) + 8
+  expect links.size == seen_from_the_pug.sum(((choices, _)) => choices.split('|').count()) + 6
 }
 
 test "each noun, adjective and rank" {
