@@ -64,6 +64,13 @@ test "no denies one noun, and not the one after and" {
   expect read("the widow not with no dog") fails :lost_at("no")
 }
 
+test "a noun after 'and is' doesn't take over the last link" {
+  expect read("the person who lives opposite a terrier and is a doctor") fails :lost_at("a")
+  expect read("the person with a red door and who is a baker") fails :lost_at("a")
+  expect who("the person who lives opposite a terrier, and is a baker") == "percy"
+  expect who("the person who lives opposite a terrier and is with a spaniel") == "percy"
+}
+
 test "an address is tidied" {
   expect read(" [The  baker's NEIGHBOR] ,next-door to ( the pug ).").text
     == "the baker's neighbor, next door to (the pug)"
