@@ -5,13 +5,14 @@ import random
 import ./address
 import ./description
 import ./sample
-import ./street { Paint, Person, Plot, Street, pick }
+import ./street { Paint, Person, Plot, Sex, Street, pick }
 
 type Place = own | opposite | past
 type Mark = dog | terrier | door(Paint)
 
-// There is, or isn't, such a thing at that place.
-data Fact { place: Place, mark: Mark, is_denied: Bool }
+// There's such a thing at that place, or the recipient is a man or a woman.
+type Detail = near(Place, Mark) | sex(Sex)
+data Fact { detail: Detail, is_denied: Bool }
 
 fn Place.link(self) -> Str {
   if self is :own { "with" } else { @name }
@@ -33,38 +34,55 @@ fn Mark.noun(self) -> Text {
   }
 }
 
-fn Fact.is_true_of(self, today: Street, person: Person) -> Bool {
-  plots = match @mark {
+fn Mark.plots(self, today: Street) -> List<Plot> {
+  match self {
     :dog => today.dogs.map(dog => dog.home)
     :terrier => today.dogs.filter(dog => dog.breed == :terrier).map(dog => dog.home)
     :door(paint) => today.houses.filter(house => house.paint == paint).map(house => house.plot)
   }
+}
 
-  plots.any(plot => @place.has(person.home, plot)) != @is_denied
+fn Fact.is_true_of(self, today: Street, person: Person) -> Bool {
+  holds = match @detail {
+    :near(place, mark) => mark.plots(today).any(plot => place.has(person.home, plot))
+    :sex(sex) => person.name.sex == sex
+  }
+
+  holds != @is_denied
 }
 
 fn draw_fact(edit rng: random.Rng) -> Fact {
   paint = pick(edit rng, Paint.all)
-  Fact {
-    place: pick(edit rng, Place.all),
-    mark: pick(edit rng, [Mark.dog, :terrier, :door(paint)]),
-    is_denied: rng.chance(0.5),
+  mark = pick(edit rng, [Mark.dog, :terrier, :door(paint)])
+  detail: Detail = if rng.chance(0.8) {
+    :near(pick(edit rng, Place.all), mark)
+  } else {
+    :sex(pick(edit rng, Sex.all))
   }
+
+  Fact { detail, is_denied: rng.chance(0.5) }
 }
 
-// A way to say a fact, such as "not opposite" and "a dog".
+// A way to say a fact, such as "not opposite" and "a dog", or "is" and "a man".
 data Wording { link: Text, object: Text }
 
 // The plainest comes first.
 fn Fact.wordings(self) -> List<Wording> {
-  link = @place.link()
-  object = "a {@mark.noun()}"
-  if not @is_denied { return [Wording { link, object }] }
-  [
-    Wording { link: "not {link}", object },
-    Wording { link, object: "no {@mark.noun()}" },
-    Wording { link: if @place is :own { "without" } else { "not {link}" }, object },
-  ]
+  match @detail {
+    :sex(sex) => [
+      Wording { link: if @is_denied { "is not" } else { "is" }, object: "a {sex.name}" },
+    ]
+    :near(place, mark) => {
+      link = place.link()
+      object = "a {mark.noun()}"
+      if not @is_denied { return [Wording { link, object }] }
+      [
+        Wording { link: "not {link}", object },
+        Wording { link, object: "no {mark.noun()}" },
+        Wording { link: if place is :own { "without" } else { "not {link}" }, object },
+      ]
+    }
+  }
 }
 
 fn plainly(facts: [Fact]) -> Text {
@@ -76,10 +94,15 @@ fn freely(facts: [Fact], edit rng: random.Rng) -> Text {
   for at, fact in facts {
     Wording { link, object } = pick(edit rng, fact.wordings())
     join = if at == 0 { "" } else { pick(edit rng, [" and", " and", ",", ", and"]) }
+    lead = if fact.detail is :sex(_) {
+      pick(edit rng, ["", " who", " that"])
+    } else {
+      pick(edit rng, ["", " is", " lives", " living", " who is", " that lives"])
+    }
 
     // As in "with a pug and a red door", a link needn't be said twice.
     is_shared = link == last_link and join == " and" and rng.chance(0.7)
-    text.add(if is_shared { " and {object}" } else { "{join} {link} {object}" })
+    text.add(if is_shared { " and {object}" } else { "{join}{lead} {link} {object}" })
     last_link = link
   }
 
@@ -93,7 +116,7 @@ test "an address that he accepts fits just the people of whom it's true" (seed: 
   for _ in 0..100 {
     facts = List.filled_by(1 + rng.below(3), _ => draw_fact(edit rng))
     meant = today.people.filter(person => facts.all(fact => fact.is_true_of(today, person)))
-    expect_to_fit(today, address.read("the person {plainly(facts)}"), meant)
+    expect_to_fit(today, address.read("the person, {plainly(facts)}"), meant)
 
     envelope = address.read("the person{freely(facts, edit rng)}") catch _ { continue }
     expect_to_fit(today, envelope, meant)
