@@ -32,6 +32,7 @@
   crossing the lane as one door, and a tie fits everyone in it.
 - After "and", "not" and "without" carry over, so "without a pug and a red door" has neither. "No"
   doesn't, so "with no pug and a red door" has a red door.
+- "Who is a baker" needs a comma before it, and is refused without one, even after "and".
 - Parentheses group part of an address.
 - An address has at most 200 words, counting commas and parentheses. The spec has no such limit, but
   it keeps nesting from overflowing the stack. Only the postman's yes-or-no guesses may go past it.

@@ -177,6 +177,9 @@ fn Reader.links(edit self, take subject: Description) -> Description {
   loop {
     start = @at
     is_joined = last is not none and @eat("and")
+
+    // "And a baker" repeats the last link, but "and is a baker" doesn't.
+    may_repeat = is_joined and not vocabulary.is_filler(@peek())
     @skip_filler()
     if @is_at_link() {
       has_not = @eat("not")
@@ -186,7 +189,7 @@ fn Reader.links(edit self, take subject: Description) -> Description {
       last = (link, has_not)
     } else if @at == start {
       break
-    } else if not is_joined or last is some((:side(_), _)) {
+    } else if not may_repeat or last is some((:side(_), _)) {
       fail @complaint()
     }
 
