@@ -38,6 +38,13 @@ test "after a comma, nearest compares the residents, and not their doors and dog
   expect who("the house, with a baker, nearest the church") == "silas flora"
 }
 
+test "after a comma, a house is still with the people who live in it" {
+  expect who("the house with the spaniel, with a baker") == "percy"
+  expect who("the house with the spaniel, without a baker") == ""
+  expect who("the door before the spaniel, with a widow") == "agnes ned"
+  expect who("the house, nearest the beekeeper") == "hester"
+}
+
 test "owners and neighbors" {
   expect who("the spaniel's owner") == "percy"
   expect who("the loudest terrier’s owner's oldest neighbour") == "cora"
