@@ -8,7 +8,7 @@ import ./sample
 import ./street { Paint, Person, Plot, Sex, Street, pick }
 
 type Place = own | opposite | past
-type Mark = dog | terrier | door(Paint)
+type Mark = dog | terrier | door(Paint) | baker
 
 // There's such a thing at that place, or the recipient is a man or a woman.
 type Detail = near(Place, Mark) | sex(Sex)
@@ -31,20 +31,24 @@ fn Mark.noun(self) -> Text {
     :dog => "dog"
     :terrier => "terrier"
     :door(paint) => "{paint.name} door"
+    :baker => "baker"
   }
 }
 
-fn Mark.plots(self, today: Street) -> List<Plot> {
+fn Mark.plots(self, today: Street, people: [Person]) -> List<Plot> {
   match self {
     :dog => today.dogs.map(dog => dog.home)
     :terrier => today.dogs.filter(dog => dog.breed == :terrier).map(dog => dog.home)
     :door(paint) => today.houses.filter(house => house.paint == paint).map(house => house.plot)
+    :baker => people.filter(person => person.role == :baker).map(person => person.home)
   }
 }
 
-fn Fact.is_true_of(self, today: Street, person: Person) -> Bool {
+// A baker isn't with a baker, unless there are two. The baker's house is.
+fn Fact.is_true_of(self, today: Street, person: Person, noun: Str) -> Bool {
+  company = today.people.filter(other => noun == "house" or other != person)
   holds = match @detail {
-    :near(place, mark) => mark.plots(today).any(plot => place.has(person.home, plot))
+    :near(place, mark) => mark.plots(today, company).any(plot => place.has(person.home, plot))
     :sex(sex) => person.name.sex == sex
   }
 
@@ -53,7 +57,7 @@ fn Fact.is_true_of(self, today: Street, person: Person) -> Bool {
 
 fn draw_fact(edit rng: random.Rng) -> Fact {
   paint = pick(edit rng, Paint.all)
-  mark = pick(edit rng, [Mark.dog, :terrier, :door(paint)])
+  mark = pick(edit rng, [Mark.dog, :terrier, :door(paint), :baker])
   detail: Detail = if rng.chance(0.8) {
     :near(pick(edit rng, Place.all), mark)
   } else {
@@ -115,10 +119,11 @@ test "an address that he accepts fits just the people of whom it's true" (seed: 
   today = sample.generated(seed)
   for _ in 0..100 {
     facts = List.filled_by(1 + rng.below(3), _ => draw_fact(edit rng))
-    meant = today.people.filter(person => facts.all(fact => fact.is_true_of(today, person)))
-    expect_to_fit(today, address.read("the person, {plainly(facts)}"), meant)
+    noun = pick(edit rng, ["person", "house"])
+    meant = today.people.filter(person => facts.all(fact => fact.is_true_of(today, person, noun)))
+    expect_to_fit(today, address.read("the {noun}, {plainly(facts)}"), meant)
 
-    envelope = address.read("the person{freely(facts, edit rng)}") catch _ { continue }
+    envelope = address.read("the {noun}{freely(facts, edit rng)}") catch _ { continue }
     expect_to_fit(today, envelope, meant)
   }
 }
