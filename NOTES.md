@@ -27,7 +27,8 @@
   house number, and is refused, as are numbers and people's names.
 - A letter to a house or a door is for whoever lives there. One to a dog, the church or the pond is
   refused. A house goes by the color of its door.
-- Nothing is "with" or "next door to" itself, so "the baker with a baker" needs two bakers.
+- Nothing is "with" or "next door to" itself, so "the baker with a baker" needs two bakers. A
+  house is with those who live in it, so "the red house, with a baker" fits all of them, baker too.
 - "Loudest" and "oldest" compare only those that fit the rest of their phrase. "Nearest" counts
   crossing the lane as one door, and a tie fits everyone in it.
 - After "and", "not" and "without" carry over, so "without a pug and a red door" has neither. "No"

@@ -55,6 +55,9 @@ type Reader { words: List<Text>, at: Size = 0, phrases: List<Phrase> = [] }
 // A phrase that has been read, and the position of the noun that it's about.
 type Reading { description: Description, noun: Quality, noun_at: Size }
 
+fn Reading.is_person(self) -> Bool { @noun is :kind(:person) | :role(_) | :sex(_) }
+fn Reading.is_building(self) -> Bool { @noun is :kind(:house | :door) }
+
 // A noun with the words before it. Its ranks wait until the rest of the phrase has been read, since
 // "the loudest terrier past the pug" needn't be the loudest terrier of all.
 type Head { reading: Reading, ranks: List<Rank> }
@@ -82,18 +85,19 @@ fn Reader.complaint(self) -> Complaint {
 }
 
 fn Reader.address(edit self) -> Description {
-  var described = @recipient()
+  addressee = @phrase()
+  var described = @recipient(addressee)
   while @eat(",") {
     _ = @eat("and")
     @skip_filler()
     if @is_at_link() {
-      described = @links(described)
+      described = @links(described, is_household: addressee.is_building())
     } else if @eat("not") {
       needed = @phrases.size
-      described = :both(described, :denied(@recipient()))
+      described = :both(described, :denied(@recipient(@phrase())))
       @phrases.truncate(needed)
     } else {
-      described = :both(described, @recipient())
+      described = :both(described, @recipient(@phrase()))
     }
   }
 
@@ -102,13 +106,10 @@ fn Reader.address(edit self) -> Description {
 }
 
 // A letter to a house or a door is for whoever lives there.
-fn Reader.recipient(edit self) -> Description {
-  reading = @phrase()
-  match reading.noun {
-    :kind(:house | :door) => :both(:quality(:kind(:person)), :placed(:at, reading.description))
-    :kind(:person) | :role(_) | :sex(_) => reading.description
-    else => fail Complaint.cannot_read(@words[reading.noun_at])
-  }
+fn Reader.recipient(self, reading: Reading) -> Description {
+  if reading.is_person() { return reading.description }
+  if not reading.is_building() { fail Complaint.cannot_read(@words[reading.noun_at]) }
+  :both(:quality(:kind(:person)), :placed(:at, reading.description))
 }
 
 fn Reader.phrase(edit self) -> Reading {
@@ -171,8 +172,16 @@ fn Reader.is_at_link(self) -> Bool {
   vocabulary.leading_link(@words[from..]) is not none
 }
 
+// Reads what a link leads to. For a household, a person stands for their house, because "the red
+// house, with a baker" is for the baker too, who isn't with a baker.
+fn Reader.anchor(edit self, is_household: Bool) -> Description {
+  reading = @phrase()
+  if not (is_household and reading.is_person()) { return reading.description }
+  :both(:quality(:kind(:house)), :placed(:at, reading.description))
+}
+
 // Adds the links that come next to a description.
-fn Reader.links(edit self, take subject: Description) -> Description {
+fn Reader.links(edit self, take subject: Description, is_household: Bool = false) -> Description {
   var goals = List<Description>(), last: (Link, Bool)? = none
   loop {
     start = @at
@@ -199,11 +208,11 @@ fn Reader.links(edit self, take subject: Description) -> Description {
     is_denied = has_not or (link is :placed(_) and @eat("no"))
     needed = @phrases.size
     condition: Description = match link {
-      :placed(relation) => :placed(relation, @phrase().description)
-      :without => :denied(:placed(:at, @phrase().description))
+      :placed(relation) => :placed(relation, @anchor(is_household))
+      :without => :denied(:placed(:at, @anchor(is_household)))
       :side(side) => :quality(:side(side))
       :nearest => {
-        goals.push(@phrase().description)
+        goals.push(@anchor(is_household))
         continue
       }
     }

@@ -35,7 +35,8 @@ test "a rank is taken after its links, and before a comma" {
 }
 
 test "after a comma, nearest compares the residents, and not their doors and dogs" {
-  expect who("the house, with a baker, nearest the church") == "silas flora"
+  expect who("the house, with a baker, nearest the church") == "percy"
+  expect who("the house, not a widow, not a sailor, nearest the church") == "percy ravi"
 }
 
 test "after a comma, a house is still with the people who live in it" {
