@@ -51,6 +51,17 @@ test "a question outlasts a look and a stray answer, but not a new letter" {
   expect game.recipients() == "ravi"
 }
 
+test "a line with a message isn't an answer, since the message would be lost" {
+  var game = sample_game()
+  expect game.enter("the house before the spaniel: Tea?").contains("widow or sailor?")
+  said = game.enter("the widow: Gin?")
+  expect game.recipients() == ""
+  expect said.contains("needs its 'to'") and said.contains("widow or sailor?")
+
+  _ = game.enter("the widow")
+  expect game.recipients() == "agnes" and game.round.deliveries[0].letter.message == "Tea?"
+}
+
 test "any new letter takes the old one back, even if it can't be sent" {
   var game = sample_game()
   _ = game.enter("to the house with the terrier")
