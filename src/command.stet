@@ -19,6 +19,14 @@ pub type Command =
   | never_mind
   | other(words: Text, message: Text)  // It may be an answer, or an address with no "to".
 
+// What was typed after the colon, for the recipient to read.
+pub spec fn Command.message(self) -> Str {
+  match self {
+    :write(_, message) | :reply(_, message) | :send(_, _, message) | :other(_, message) => message
+    else => ""
+  }
+}
+
 pub fn parse(line: Str) -> Command {
   // The line may be printed back, where square brackets are kept for the villagers' descriptions.
   safe = printf.replace_control_chars(line.replace("\t", " ")).replace("[", "").replace("]", "")

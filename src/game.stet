@@ -48,6 +48,16 @@ pub fn Game.respond(edit self, request: Command) -> List<Text> {
           and @round.deliveries == old @round.deliveries + [added]))
   }
 
+  // If a line gets a letter delivered, that letter has the line's message. An answer has none, so
+  // the letter has the message and the parcel that it had when he asked.
+  claim if @round.deliveries.size > old @round.deliveries.size {
+    @round.deliveries.last() is some(added)
+      and (request.message().is_empty() or added.letter.message == request.message())
+      and if request is :other(_, _) and (old @round.query) is some(open) {
+        added.letter.message == open.letter.message and added.letter.parcel == open.letter.parcel
+      }
+  }
+
   // A new day starts with no letters, and yesterday's street is kept as it was.
   claim if request is :sleep {
     @round.deliveries.is_empty()
