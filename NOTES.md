@@ -38,7 +38,8 @@
 - An address has at most 200 words, counting commas and parentheses. The spec has no such limit, but
   it keeps nesting from overflowing the stack. Only the postman's yes-or-no guesses may go past it.
 - While the postman is asking, a line that isn't a command is taken as an answer, and a new letter
-  needs its "to". A new letter, or sleep, takes the old one back.
+  needs its "to". An answer with a message is refused. A new letter, or sleep, takes the old one
+  back.
 - Someone who gets several letters in a day writes one reply, and quotes only the last message.
 - A letter whose address last reached someone else is still delivered, and the reply says so. That
   goes by the address with its answers, or if that's new, by the address before them. A `reply NAME`

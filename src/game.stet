@@ -165,6 +165,12 @@ fn Game.collect_replies(edit self) -> List<Reply> {
 // While a question is open, a stray answer mustn't go out as a new letter.
 fn Game.answer_or_write(edit self, words: Str, message: Str) -> List<Text> {
   if @round.query is some(open) {
+    if not message.is_empty() {
+      return @ask(
+        "One letter at a time. An answer has no message, and a new letter needs its 'to'."
+      )
+    }
+
     amended = open.answered(words)
       else return @ask("That isn't one of the answers. You may also say 'dunno' or 'never mind'.")
 
