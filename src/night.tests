@@ -22,6 +22,14 @@ test "the news says who lost the dog, who gained it and who painted" (seed: u32)
   }) == [[:percy], [:ida], [:hester]]
 }
 
+test "the news doesn't say that a dog has moved in with whoever has that dog" {
+  var rng = random.new(each(0..20))
+
+  // Silas and Flora are both bakers, so it may take their looks to tell them apart.
+  change = Change { dog: 1, new_home: sample.east(3), house: 10, new_paint: :green }
+  expect not sample.mentions(change.news(sample.lane(), edit rng))[1].contains("spaniel")
+}
+
 // The spaniel is one of five dogs, so it would move on 200 nights in 1,000 by luck alone. Looking
 // for that on half the nights makes it 600, give or take 16.
 test "on about half the nights, the village looks for a change that will be noticed" {
