@@ -101,3 +101,20 @@ test "a word can be avoided" (seed: u32) {
   lane = sample.lane()
   expect not describe(lane, lane.people[3], edit rng, avoiding: "terrier").contains("terrier")
 }
+
+test "for anyone, a word is avoided unless every way to their home has it" (
+  seed: u32,
+  homes: [Plot; 8],
+  paints: [street.Paint; 12],
+) {
+  var today = sample.with_dogs_at(seed, homes), rng = random.new(seed)
+  for i, paint in paints { today.houses[i].paint = paint }
+
+  for person in today.people {
+    ways = direct_ways(today, person.home) + roundabout_ways(today, person.home)
+    paint = today.house_at(person.home).paint.name
+    word = street.pick(edit rng, [paint, street.pick(edit rng, today.dogs).breed.name])
+    text = describe(today, person, edit rng, avoiding: word)
+    expect text.words().has(word) == ways.all(way => way.words().has(word))
+  }
+}
