@@ -28,13 +28,13 @@ pub fn describe(today: Street, person: Person, edit rng: random.Rng, avoiding: S
   }
 
   noun = street.pick(edit rng, [person.role.name, person.role.name, person.name.sex.name])
-  for way in ways {
-    if way.words().has(avoiding) { continue }
+  preferred = ways.filter(way => not way.words().has(avoiding))
+  for way in preferred {
     text = "the {noun} {way}"
     if picks_out(today, text, person) { return text }
   }
 
-  for way in ways {
+  for way in preferred + ways {
     text = "the {person.look.name} {person.role.name} {way}"
     if picks_out(today, text, person) { return text }
   }
