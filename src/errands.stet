@@ -61,6 +61,10 @@ pub fn Errands.are_done(self) -> Bool {
 
 pub fn Errands.holds(self, item: Item) -> Bool { @held.any(errand => errand.item == item) }
 
+pub spec fn Errands.holds_for(self, item: Item, owner: Person) -> Bool {
+  any errand in @held { errand.item == item and errand.owner == owner }
+}
+
 pub fn Errands.has_room(self) -> Bool {
   // The player is never stuck with nothing to send and nothing to be given.
   claim result or @held.size > 0 or @are_done()

@@ -8,7 +8,7 @@ import ./directions { picks_out }
 import ./errands { Errands, Item }
 import ./help
 import ./night
-import ./post { Letter, Round }
+import ./post { Delivery, Letter, Round }
 import ./postman
 import ./reply { Reply }
 import ./street { Person, Street }
@@ -35,6 +35,20 @@ fn Game.on(take first_day: Street, take rng: random.Rng) -> Game {
 }
 
 fn Game.day(self) -> Int { @past.size + 1 }
+
+spec fn are_settled(before: Errands, deliveries: [Delivery], after: Errands) -> Bool {
+  (every item in before.returned { after.returned.has(item) }) and every item: Item {
+    every owner: Person {
+      if before.holds_for(item, owner) {
+        if any each in deliveries { each.recipient == owner and each.letter.parcel == item } {
+          after.returned.has(item)
+        } else {
+          after.holds_for(item, owner)
+        }
+      }
+    }
+  }
+}
 
 // Returns the lines to print.
 pub fn Game.respond(edit self, request: Command) -> List<Text> {
@@ -65,6 +79,10 @@ pub fn Game.respond(edit self, request: Command) -> List<Text> {
       and @past == old @past + [old @round.today]
       and @round.today.people == old @round.today.people
   }
+
+  // Overnight, a parcel goes home if it was delivered to its owner. The player still holds any
+  // other, and none that's home is ever lent again.
+  claim if request is :sleep { are_settled(old @chores, old @round.deliveries, @chores) }
 
   match request {
     :nothing => []
@@ -147,9 +165,30 @@ fn Game.collect_replies(edit self) -> List<Reply> {
   }
 
   claim @round == old @round and @past == old @past
+  claim are_settled(old @chores, @round.deliveries, @chores)
 
   var replies = List<Reply>()
-  for writer, deliveries in @round.deliveries.group_by(delivery => delivery.recipient) {
+  bundles = @round.deliveries.group_by(delivery => delivery.recipient)
+  for writer, deliveries in bundles {
+    invariant every person: Person {
+      replies.count(answer => answer.writer == person)
+        == if bundles.has(person) and not _rest.has(person) { 1 } else { 0 }
+    }
+
+    invariant every item: Item {
+      every owner: Person {
+        if (old @chores).holds_for(item, owner) {
+          if replies.any(answer => answer.writer == owner) and any each in @round.deliveries {
+            each.recipient == owner and each.letter.parcel == item
+          } {
+            @chores.returned.has(item)
+          } else {
+            @chores.holds_for(item, owner)
+          }
+        }
+      }
+    }
+
     letters = deliveries.map(delivery => delivery.letter)
     answer =
       reply.compose(@round.today, @day(), writer, letters, @book.people(), edit @chores, edit @rng)

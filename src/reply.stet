@@ -1,7 +1,7 @@
 // The letters that villagers write back.
 import random
 import ./directions
-import ./errands { Errands }
+import ./errands { Errands, Item }
 import ./post { Letter }
 import ./street { Person, Street }
 import ./view
@@ -23,6 +23,22 @@ pub fn compose(
   claim result.writer == writer and result.day == day
   claim directions.picks_out(today, result.signature, writer)
 
+  // The writer keeps each parcel of theirs that came in these letters. The player goes on holding
+  // every other one, for the same owner.
+  claim every item: Item {
+    every owner: Person {
+      if (old chores).holds_for(item, owner) {
+        if owner == writer and any letter in letters { letter.parcel == item } {
+          chores.returned.has(item)
+        } else {
+          chores.holds_for(item, owner)
+        }
+      }
+    }
+  }
+
+  claim every item in old chores.returned { chores.returned.has(item) }
+
   temper = voice.temper(writer)
   var opening: List<Text> = [
     if known.has(writer) {
@@ -39,7 +55,20 @@ pub fn compose(
   }
 
   var paragraphs: List<Text> = [opening.join(" ")]
-  for item in letters.filter_map(letter => letter.parcel) {
+  parcels = letters.filter_map(letter => letter.parcel)
+  for at, item in parcels {
+    invariant every sent: Item {
+      every owner: Person {
+        if (old chores).holds_for(sent, owner) {
+          if owner == writer and parcels[..at].has(sent) {
+            chores.returned.has(sent)
+          } else {
+            chores.holds_for(sent, owner)
+          }
+        }
+      }
+    }
+
     // allow(slow-guard): the player holds two parcels at most.
     paragraphs.push(chores.receive(today, day, item, writer, edit rng))
   }
