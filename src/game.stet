@@ -125,6 +125,10 @@ fn Game.no_such_day(self) -> List<Text> {
 }
 
 fn Game.sleep(edit self) -> List<Text> {
+  // The replies are written once, to the day's letters, and before the street changes.
+  claim Game.collect_replies.calls.size == 1
+  claim before Game.collect_replies(game) { game.round == old @round and game.past == old @past }
+
   var lines = List<Text>()
   if @round.query is not none { lines += postman.says("No answer? Then it can't go.") + [""] }
 

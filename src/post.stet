@@ -81,6 +81,11 @@ pub fn Round.post(edit self, letter: Letter) -> Outcome {
 // Goes on to his next question, or gives the letter back if that was the last.
 pub fn Round.skip_question(edit self) {
   claim @today == old @today and @deliveries == old @deliveries
+  claim if (old @query) is some(open) and open.questions.size > 1 {
+    @query is some(next) and next.letter == open.letter and next.questions == open.questions[1..]
+  } else {
+    @query is none
+  }
 
   open = @query.take() else return
   if open.questions.size > 1 {
