@@ -1,32 +1,41 @@
 # Notes
 
 ## Open questions about the spec
-- In "the widow opposite the terrier", must there be just one terrier? We say no. Only the
-  residents are counted, so the letter goes if just one widow is opposite any terrier.
-- Do the answers to the postman's questions count as part of the address? We say yes. He writes each
-  one on the envelope, and delivers when exactly one resident fits all that's written there.
-- Is "the time of writing" the time that a reply arrives? We say no. Villagers write in the evening,
-  the street changes overnight, and the reply comes in the morning, dated the day before. So a
-  signature can be stale when it's first read: about one first `reply` in nine goes to someone else.
-- May an address be too long? The spec has no limit, but we refuse one of over 200 words, counting
-  commas and parentheses, which keeps nesting from overflowing the stack. The postman's yes-or-no
-  guesses may go past that. The letter still goes, but that envelope can't be typed in again.
+- In the hard game, is "Nobody fits" one of the refusals that `send` makes before it checks the
+  purse and the words? We say no. He only looks for the recipient once he has taken the parcel, so
+  an address that fits nobody and has a forbidden word is refused for the word.
 
 ## Rules that must always hold
 1. My letter is delivered only when exactly one resident fits its address that day, and it goes to
-   that resident. If exactly one fits, it is delivered.
+   that resident. If exactly one fits, it is delivered, unless it's a parcel in the hard game that
+   he refuses for my purse or my words.
 2. Every description that a villager writes picks out exactly one person, the one they meant, on
    the day that they wrote it.
 3. When several people fit, the postman has a question. Every answer that he offers leaves fewer of
    them, never none and never somebody new, and each of them is left by some answer. An answer
    that's true of the person I mean always leaves them.
 4. Everyone who gets a letter from me writes back the next morning, and nobody else does.
-5. The same seed and the same lines give the same game, and nothing that I type crashes it.
+5. The same options and the same lines give the same game, and nothing that I type crashes it. With
+   the same seed, the same deliveries bring the same replies and nights in the ordinary game and the
+   hard one, with or without advice.
 6. Each parcel is in exactly one place: still lent, held by me or returned to its owner.
+7. In the hard game, no parcel is delivered if the address that I typed has a word that's forbidden
+   for it.
+8. I'm never stuck. On any day, for any parcel that I hold, advice that I pay for gives an address
+   that he'll take, and that reaches its owner without a question.
+9. My purse is always 6p for each day so far, less the postage and advice that I've been told of.
 
 ## Other rules that a player would notice
 - The street has twelve houses in two facing rows, sixteen residents and eight dogs. People never
   move, and the map names only those who have written.
+- Only the residents who fit are counted. "The widow opposite the terrier" is delivered if just one
+  widow is opposite any terrier, however many terriers there are.
+- The answers to the postman's questions are part of the address. He writes each one on the
+  envelope, and delivers when exactly one resident fits all that's written there.
+- Villagers write in the evening, the street changes overnight, and the reply comes in the morning,
+  dated the day before. So a signature can be stale when it's first read.
+- An address of over 200 words, counting commas and parentheses, is refused. The postman's yes-or-no
+  guesses may go past that. The letter still goes, but that envelope can't be typed in again.
 - "Past" and "before" mean the very next house on the same side. Counting more than two doors is a
   house number, and is refused, as are numbers and people's names.
 - A letter to a house or a door is for whoever lives there. One to a dog, the church or the pond is
@@ -52,3 +61,22 @@
 - A reply brings a new parcel while the player holds fewer than two. A parcel that reaches the wrong
   person comes back in the morning, with a fresh description of its owner. `parcels` lists one
   that was delivered today until that morning.
+
+## Other rules of the hard game
+- A parcel's address may not have any of the six looks, nor a role, breed, coat or door color from
+  the description that `parcels` now shows for it, even under a denial. He names the first such word.
+  Letters, replies and answers may have any word.
+- A parcel costs 1p for each word as typed, and 3p for each answer that he accepts. "The", "a", "an",
+  "'s", punctuation and the message are free, and so are letters and replies. A hyphen parts two
+  words, so "next-door" costs 2p.
+- Postage is paid on delivery, to the right door or the wrong one, and may take the purse below zero.
+  Sending a parcel again starts a new price. At zero or below, he takes no new parcel.
+- `send` refuses a parcel that isn't held or was delivered today, then an address that he can't
+  read, then an empty purse, and then a forbidden word. Each takes back a waiting letter.
+- Advice costs 5p each time. It's refused, free, for a parcel that isn't held or was delivered today,
+  and then unless the purse holds more than 5p. It leaves an open question open, and the parcel's
+  description as it was.
+- He advises the cheapest address that he finds by dogs and doors, and failing that, one that counts
+  from the church or the pond. Asked again that day, he gives the same one.
+- The rating follows the ending, and goes by all that was spent on postage and advice: Postmaster up
+  to 28p, Sorter up to 45p, and otherwise Valued Customer.
