@@ -61,6 +61,10 @@ pub fn Errands.are_done(self) -> Bool {
 
 pub fn Errands.holds(self, item: Item) -> Bool { @held.any(errand => errand.item == item) }
 
+pub fn Errands.errand_for(self, item: Item) -> Errand {
+  @held.first_where(errand => errand.item == item) else panic("the player holds it")
+}
+
 pub spec fn Errands.holds_for(self, item: Item, owner: Person) -> Bool {
   any errand in @held { errand.item == item and errand.owner == owner }
 }

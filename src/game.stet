@@ -8,6 +8,7 @@ import ./directions { picks_out }
 import ./errands { Errands, Item }
 import ./help
 import ./night
+import ./own_words
 import ./post { Delivery, Letter, Round }
 import ./postman
 import ./reply { Reply }
@@ -19,19 +20,20 @@ pub type Game {
   rng: random.Rng,
   round: Round,
   chores: Errands,
+  is_hard: Bool,
   past: List<Street> = [],  // The street on each earlier day, from day 1.
   book: Book = Book(),
 }
 
-pub fn Game.new(seed: u32) -> Game {
+pub fn Game.new(seed: u32, is_hard: Bool = false) -> Game {
   var rng = random.new(seed)
   first_day = street.generate(edit rng)
-  Game.on(first_day, rng)
+  Game.on(first_day, rng, is_hard)
 }
 
-fn Game.on(take first_day: Street, take rng: random.Rng) -> Game {
+fn Game.on(take first_day: Street, take rng: random.Rng, is_hard: Bool = false) -> Game {
   chores = Errands(edit rng)
-  Game { rng, round: Round(first_day), chores }
+  Game { rng, round: Round(first_day), chores, is_hard }
 }
 
 fn Game.day(self) -> Int { @past.size + 1 }
@@ -257,8 +259,18 @@ fn Game.write(edit self, directions: Str, message: Str, parcel: Item? = none) ->
     return postman.says(postman.complaint(problem))
   }
 
+  if @is_hard and parcel is some(item) and @objection(item, directions) is some(speech) {
+    return postman.says(speech)
+  }
+
   used_to_reach = @book.last_reached(envelope)
   @hand_over(Letter { address: envelope, message, parcel, used_to_reach })
+}
+
+// Why he won't take this parcel in the hard game, though he can read its address.
+fn Game.objection(self, item: Item, directions: Str) -> Text? {
+  word = try own_words.first_forbidden(directions, @chores.errand_for(item).address)
+  "Not '{word}', not on this parcel. Use your own words."
 }
 
 // The name only finds the address in the book. The letter goes to whoever fits that today.

@@ -1,5 +1,6 @@
 // These tests run the real main on a simulated machine.
 import server/scenarios { becomes_true, run_command, start_command }
+import ./errands
 
 test "a seed chooses the village, and a bad one is refused" with scenarios {
   scenarios.run(main, autostart: false, () => {
@@ -20,5 +21,18 @@ test "each line is answered before the next is typed, until the player quits" wi
     expect becomes_true(1s, () => process.stdout().contains("a pond can't read"))
     process.type_text("quit\n")
     expect process.wait_for_exit(1s) == 0
+  })
+}
+
+test "--hard starts the hard game, and the welcome says so" with scenarios {
+  scenarios.run(main, autostart: false, () => {
+    expect run_command("--seed 1").stdout == "{help.welcome}\nThis is village 1.\n\n"
+    expect run_command("--seed 1 --hard").stdout
+      == "{help.welcome}\nThis is village 1, the hard way. Read 'help' before you send a parcel.\n\n"
+
+    input = "to the oldest person\nsleep\n"
+      + errands.Item.all.map(item => "send {item.name} to the barefoot woman\n").join("")
+    expect run_command("--seed 1 --hard", input).stdout.contains("Not 'barefoot'")
+    expect not run_command("--seed 1", input).stdout.contains("Not 'barefoot'")
   })
 }
