@@ -141,8 +141,9 @@ pub fn Errands.receive(
   "This {item.name} isn't mine, so I'm sending it back. It belongs to [{address}]."
 }
 
-pub fn Errands.lines(self) -> List<Text> {
-  var lines: List<Text> = ["Parcels sent home: {@returned.size} of {Item.all.size}."]
+// `note` goes at the end of the first line.
+pub fn Errands.lines(self, note: Str = "") -> List<Text> {
+  var lines: List<Text> = ["Parcels sent home: {@returned.size} of {Item.all.size}.{note}"]
   for errand in @held {
     lines += view.wrap(
       "The {errand.item.name} is for [{errand.address}], as of day {errand.day}.",

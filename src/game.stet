@@ -11,6 +11,7 @@ import ./night
 import ./own_words
 import ./post { Delivery, Letter, Round }
 import ./postman
+import ./purse
 import ./reply { Reply }
 import ./street { Person, Street }
 import ./view
@@ -23,6 +24,7 @@ pub type Game {
   is_hard: Bool,
   past: List<Street> = [],  // The street on each earlier day, from day 1.
   book: Book = Book(),
+  spent: Int = 0,  // In pence, and only in the hard game.
 }
 
 pub fn Game.new(seed: u32, is_hard: Bool = false) -> Game {
@@ -37,6 +39,14 @@ fn Game.on(take first_day: Street, take rng: random.Rng, is_hard: Bool = false) 
 }
 
 fn Game.day(self) -> Int { @past.size + 1 }
+
+fn Game.balance(self) -> Int { purse.daily_allowance * @day() - @spent }
+
+// Returns the line that tells the player of the charge.
+fn Game.charge(edit self, reason: Str, pence: Int) -> Text {
+  @spent += pence
+  "{reason}: {pence}p. Purse: {@balance()}p."
+}
 
 spec fn are_settled(before: Errands, deliveries: [Delivery], after: Errands) -> Bool {
   (every item in before.returned { after.returned.has(item) }) and every item: Item {
@@ -91,7 +101,7 @@ pub fn Game.respond(edit self, request: Command) -> List<Text> {
     :write(directions, message) => @write(directions, message)
     :reply(name, message) => @reply_to(name, message)
     :send(item, directions, message) => @send(item, directions, message)
-    :parcels => @chores.lines()
+    :parcels => @parcels()
     :book => @book.lines()
     :look => @look(@day())
     :look_back("yesterday") => @look(@day() - 1)
@@ -111,6 +121,10 @@ pub fn Game.respond(edit self, request: Command) -> List<Text> {
     }
     :other(words, message) => @answer_or_write(words, message)
   }
+}
+
+fn Game.parcels(self) -> List<Text> {
+  if @is_hard { @chores.lines(" Purse: {@balance()}p.") } else { @chores.lines() }
 }
 
 fn Game.look(self, day: Int) -> List<Text> {
@@ -144,7 +158,7 @@ fn Game.sleep(edit self) -> List<Text> {
   lines += ["=== Day {@day()} ===", ""]
   for each in replies { lines += each.lines() + [""] }
   lines += postman.says("News from last night. {change.news(yesterday, edit @rng)}")
-  if not @chores.held.is_empty() { lines += [""] + @chores.lines() }
+  if not @chores.held.is_empty() { lines += [""] + @parcels() }
   if @chores.are_done() and not were_done { lines += [""] + @ending() }
   lines
 }
@@ -243,7 +257,7 @@ fn Game.send(edit self, item_name: Str, directions: Str, message: Str) -> List<T
   @round.withdraw()
   item = Item.from_name(item_name)
   if not (item is some(held) and @chores.holds(held)) {
-    return ["You have no {item_name} to send."] + @chores.lines()
+    return ["You have no {item_name} to send."] + @parcels()
   }
 
   if @round.deliveries.any(delivery => delivery.letter.parcel == item) {
@@ -264,11 +278,12 @@ fn Game.write(edit self, directions: Str, message: Str, parcel: Item? = none) ->
   }
 
   used_to_reach = @book.last_reached(envelope)
-  @hand_over(Letter { address: envelope, message, parcel, used_to_reach })
+  @hand_over(Letter { address: envelope, message, parcel, used_to_reach, typed: directions })
 }
 
 // Why he won't take this parcel in the hard game, though he can read its address.
 fn Game.objection(self, item: Item, directions: Str) -> Text? {
+  if @balance() <= 0 { return "Your purse is empty, and I don't give credit." }
   word = try own_words.first_forbidden(directions, @chores.errand_for(item).address)
   "Not '{word}', not on this parcel. Use your own words."
 }
@@ -283,7 +298,11 @@ fn Game.reply_to(edit self, name: Str, message: Str) -> List<Text> {
 
 fn Game.hand_over(edit self, letter: Letter) -> List<Text> {
   match @round.post(letter) {
-    :delivered(_) => postman.says(postman.receipt(@round.deliveries.size - 1))
+    :delivered(_) => {
+      receipt = postman.says(postman.receipt(@round.deliveries.size - 1))
+      if not @is_hard or letter.parcel is none { return receipt }
+      receipt + [@charge("Postage", purse.postage(letter))]
+    }
     :nobody_fits => postman.says(postman.nobody_fits(@round.today, letter.address))
     :several_fit => @ask("Hm.")
   }

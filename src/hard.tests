@@ -52,3 +52,73 @@ test "the ordinary game takes any words" {
   expect enter(edit village, "send ladder to the barefoot woman")
     == "Postman: \"Exactly one person fits. Delivered.\""
 }
+
+test "a wrong door is paid for, and a letter and a reply are free" {
+  var village = second_day()
+  expect enter(edit village, "send ladder to the oldest person: Yours?")
+    .ends_with("Delivered.\" Postage: 2p. Purse: 10p.")
+  for line in ["to the youngest person", "reply Greta"] {
+    expect enter(edit village, line).ends_with("Delivered.\"")
+  }
+
+  morning = enter(edit village, "sleep")
+  expect morning.contains("This ladder isn't mine")
+  expect morning.contains("Parcels sent home: 0 of 7. Purse: 16p.")
+}
+
+test "each accepted answer adds 3p, whatever he writes, and sending again starts a new price" {
+  var village = second_day()
+  for line in [
+    "send ladder to the oldest person with a collie",
+    "send ladder to the house with a dog",
+    "terrier",
+    "send ladder to the house with a dog",
+    "llama",
+    "terrier: Hello",
+    "terrier",
+  ] {
+    expect not enter(edit village, line).contains("Postage")
+  }
+
+  expect enter(edit village, "brown").ends_with("Postage: 9p. Purse: 3p.")
+
+  for line in ["send umbrella to the house past the white pug", "dunno"] {
+    _ = enter(edit village, line)
+  }
+
+  expect enter(edit village, "man").ends_with("Postage: 7p. Purse: -4p.")
+}
+
+test "a parcel that's left waiting overnight costs nothing" {
+  var village = second_day()
+  _ = enter(edit village, "send ladder to the person")
+  expect enter(edit village, "sleep").contains("Purse: 18p.")
+}
+
+test "a penny is enough to send a parcel" {
+  var village = second_day()
+  expect enter(edit village, "send ladder to the oldest person" + ", a person".repeat(9))
+    .ends_with("Postage: 11p. Purse: 1p.")
+  expect enter(edit village, "send umbrella to the oldest person")
+    .ends_with("Postage: 2p. Purse: -1p.")
+}
+
+test "an empty purse takes back the waiting letter, but letters still go" {
+  var village = second_day()
+  expect enter(edit village, "send ladder to the oldest person" + ", a person".repeat(10))
+    .ends_with("Purse: 0p.")
+  _ = enter(edit village, "to the house past the white pug")
+  expect enter(edit village, "send umbrella to the oldest person").contains("purse is empty")
+  expect enter(edit village, "beekeeper").contains("isn't a command")
+  expect enter(edit village, "send ladder to the oldest person").contains("delivered that today")
+  expect enter(edit village, "to the oldest person").ends_with("Delivered.\"")
+}
+
+test "the ordinary game has no purse" {
+  var village = second_day(is_hard: false)
+  for line in ["send ladder to the oldest person" + ", a person".repeat(20), "parcels"] {
+    expect not enter(edit village, line).contains("Purse")
+  }
+
+  expect enter(edit village, "send umbrella to the oldest person").ends_with("Delivered.\"")
+}

@@ -10,6 +10,8 @@ pub data Letter {
   message: Text = "",
   parcel: Item? = none,
   used_to_reach: Person? = none,  // Whom the player knows this address by. The postman ignores it.
+  typed: Text = "",  // The address as the player typed it, before he wrote any answers on it.
+  answers: Int = 0,  // How many he has written on it.
 }
 
 pub data Delivery { letter: Letter, recipient: Person }
@@ -102,9 +104,11 @@ pub fn Round.withdraw(edit self) {
 // Returns the letter with this answer written on it, if it's one of those that he offered.
 pub fn Query.answered(self, reply: Str) -> Letter? {
   claim if result is some(amended) {
-    any choice in @questions[0].choices { amended == Letter { ..@letter, address: choice.address } }
+    any choice in @questions[0].choices {
+      amended == Letter { ..@letter, address: choice.address, answers: @letter.answers + 1 }
+    }
   }
 
   choice = try @questions[0].choice_named(reply)
-  Letter { ..@letter, address: choice.address }
+  Letter { ..@letter, address: choice.address, answers: @letter.answers + 1 }
 }

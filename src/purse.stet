@@ -1,0 +1,16 @@
+// The hard game's money, in pence.
+import ./address
+import ./post { Letter }
+import ./vocabulary
+
+pub const daily_allowance = 6
+pub const answer_price = 3
+
+// The price of an address, at a penny for each word that isn't free.
+pub fn price(typed: Str) -> Int {
+  address.split_words(typed).count(word => {
+    not vocabulary.is_article(word) and word is not "'s" | "," | "(" | ")"
+  })
+}
+
+pub fn postage(parcel: Letter) -> Int { price(parcel.typed) + answer_price * parcel.answers }
