@@ -7,6 +7,7 @@ pub type Command =
   | write(directions: Text, message: Text)
   | reply(name: Text, message: Text)
   | send(item: Text, directions: Text, message: Text)
+  | advice(item: Text, message: Text)  // The ordinary game takes it as any other line.
   | parcels
   | book
   | look
@@ -23,6 +24,7 @@ pub type Command =
 pub spec fn Command.message(self) -> Str {
   match self {
     :write(_, message) | :reply(_, message) | :send(_, _, message) | :other(_, message) => message
+    :advice(_, message) => message
     else => ""
   }
 }
@@ -48,6 +50,7 @@ pub fn parse(line: Str) -> Command {
     ["send", "a", "letter", "to", ..] => :write(words[4..].join(" "), message)
     ["send", "the", item, "to", ..] => :send(item, words[4..].join(" "), message)
     ["send", item, "to", ..] => :send(item, words[3..].join(" "), message)
+    ["advice", item] | ["advice", "the", item] => :advice(item, message)
     ["reply", "to", ..] => :reply(words[2..].join(" "), message)
     ["reply", ..] => :reply(words[1..].join(" "), message)
     ["write", "to", ..] => :write(words[2..].join(" "), message)
@@ -68,6 +71,10 @@ test "a letter may begin in several ways, and may have a message" {
 test "a parcel" {
   expect parse("send the hat to the widow: Yours?") == :send("hat", "the widow", "Yours?")
   expect parse("send hat to the widow") == :send("hat", "the widow", "")
+}
+
+test "advice" {
+  for line in ["advice hat", "Advice the hat."] { expect parse(line) == :advice("hat", "") }
 }
 
 test "every way to post something keeps its message" {

@@ -43,7 +43,7 @@ pub fn describe(today: Street, person: Person, edit rng: random.Rng, avoiding: S
 }
 
 // "opposite the pug"
-fn direct_ways(today: Street, home: Plot) -> List<Text> {
+pub fn direct_ways(today: Street, home: Plot) -> List<Text> {
   var ways: List<Text> = ["with the {today.house_at(home).paint.name} door"]
   for dog in dog_names(today, home) { ways.push("with {dog}") }
   for (link, plot) in surroundings(home) {
@@ -57,7 +57,7 @@ fn direct_ways(today: Street, home: Plot) -> List<Text> {
 }
 
 // "opposite the baker past the pug"
-fn roundabout_ways(today: Street, home: Plot) -> List<Text> {
+pub fn roundabout_ways(today: Street, home: Plot) -> List<Text> {
   var ways = List<Text>()
   for (link, plot) in surroundings(home) {
     for dog in dog_names(today, plot) { ways.push("{link} the house with {dog}") }

@@ -1,6 +1,7 @@
 // The game's state, and its response to each line that the player types.
 import random
 import ./address
+import ./advice
 import ./book { Book, Entry }
 import ./command { Command }
 import ./description
@@ -101,6 +102,8 @@ pub fn Game.respond(edit self, request: Command) -> List<Text> {
     :write(directions, message) => @write(directions, message)
     :reply(name, message) => @reply_to(name, message)
     :send(item, directions, message) => @send(item, directions, message)
+    :advice(item, _) if @is_hard => @advise(item)
+    :advice(item, message) => @answer_or_write("advice {item}", message)
     :parcels => @parcels()
     :book => @book.lines()
     :look => @look(@day())
@@ -255,16 +258,35 @@ fn Game.ask(self, preamble: Str) -> List<Text> {
 
 fn Game.send(edit self, item_name: Str, directions: Str, message: Str) -> List<Text> {
   @round.withdraw()
-  item = Item.from_name(item_name)
-  if not (item is some(held) and @chores.holds(held)) {
-    return ["You have no {item_name} to send."] + @parcels()
+  item = @parcel_in_hand(item_name) catch refusal { return refusal.lines }
+  @write(directions, message, parcel: item)
+}
+
+// He refuses to take the last penny, so that the parcel can still be sent.
+fn Game.advise(edit self, item_name: Str) -> List<Text> {
+  item = @parcel_in_hand(item_name) catch refusal { return refusal.lines }
+  if @balance() <= purse.advice_price {
+    return postman.says("Advice is {purse.advice_price}p, and you'd have nothing left for postage.")
   }
+
+  postman.says("Try [{advice.suggest(@round.today, @chores.errand_for(item))}].")
+    + [@charge("Advice", purse.advice_price)]
+}
+
+type Refusal { lines: List<Text> }
+
+// Finds a parcel that the player holds, and that hasn't been delivered today.
+fn Game.parcel_in_hand(self, item_name: Str) -> Item {
+  item = Item.all.first_where(each => each.name == item_name and @chores.holds(each))
+    else fail Refusal { lines: ["You have no {item_name} to send."] + @parcels() }
 
   if @round.deliveries.any(delivery => delivery.letter.parcel == item) {
-    return postman.says("I delivered that today. You'll hear about it in the morning.")
+    fail Refusal {
+      lines: postman.says("I delivered that today. You'll hear about it in the morning."),
+    }
   }
 
-  @write(directions, message, parcel: item)
+  item
 }
 
 fn Game.write(edit self, directions: Str, message: Str, parcel: Item? = none) -> List<Text> {

@@ -1,6 +1,7 @@
 // The hard game, as a player sees it.
 import ./command
 import ./game { Game }
+import ./sample
 
 // Types a line, and returns the response without its line breaks.
 fn enter(edit village: Game, line: Str) -> Text { village.respond(command.parse(line)).join(" ") }
@@ -121,4 +122,46 @@ test "the ordinary game has no purse" {
   }
 
   expect enter(edit village, "send umbrella to the oldest person").ends_with("Delivered.\"")
+}
+
+// The address in the postman's advice.
+fn advised(said: Str) -> Text { sample.mentions(said)[0] }
+
+test "advice costs 5p each time, and leaves the description as it was" {
+  var village = second_day()
+  expect village.respond(command.parse("advice ladder"))
+    == ["Postman: \"Try [the youngest person with the yellow door].\"", "Advice: 5p. Purse: 7p."]
+  said = enter(edit village, "advice the ladder")
+  expect said.ends_with("Advice: 5p. Purse: 2p.")
+  expect enter(edit village, "parcels").contains("[the gardener opposite the black pug]")
+  expect enter(edit village, "send ladder to {advised(said)}").contains("Delivered")
+  expect enter(edit village, "sleep").contains("My ladder!")
+}
+
+test "6p is enough for advice, and the penny that's left sends the parcel" {
+  var village = second_day()
+  _ = enter(edit village, "send ladder to the oldest person" + ", a person".repeat(4))
+  said = enter(edit village, "advice umbrella")
+  expect said.ends_with("Advice: 5p. Purse: 1p.")
+  expect enter(edit village, "send umbrella to {advised(said)}").contains("Delivered")
+  expect enter(edit village, "sleep").contains("My umbrella!")
+}
+
+test "given or refused, advice leaves a question open, and its price as it was" {
+  var village = second_day()
+  _ = enter(edit village, "send umbrella to the house past the white pug")
+  for _ in 0..2 {
+    expect enter(edit village, "advice umbrella").contains("Try [")
+  }
+
+  expect enter(edit village, "advice ladder").contains("nothing left for postage")
+  expect enter(edit village, "advice llama").starts_with("You have no llama to send.")
+  expect enter(edit village, "beekeeper").ends_with("Postage: 7p. Purse: -5p.")
+}
+
+test "in the ordinary game, advice is like any other line that's no command" {
+  var village = second_day(is_hard: false)
+  if each(false, true) { _ = enter(edit village, "to the house past the white pug") }
+  rest = each("ladder", "the ladder", "ladder: Please")
+  expect enter(edit village, "advice {rest}") == enter(edit village, "dance {rest}")
 }

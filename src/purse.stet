@@ -5,6 +5,7 @@ import ./vocabulary
 
 pub const daily_allowance = 6
 pub const answer_price = 3
+pub const advice_price = 5
 
 // The price of an address, at a penny for each word that isn't free.
 pub fn price(typed: Str) -> Int {
