@@ -169,11 +169,13 @@ fn Game.sleep(edit self) -> List<Text> {
 fn Game.ending(self) -> List<Text> {
   wrong_doors = @chores.wrong_doors.with_noun("wrong door", "wrong doors")
   met = "{@book.people().size} of your {@round.today.people.size} neighbors"
-  postman.says(postman.congratulations)
+  ending = postman.says(postman.congratulations)
     + [""]
     + view.wrap(
       "You've sent every parcel home, in {@past.size} days and with {wrong_doors}, and you know {met}. Stay and write for as long as you like."
     )
+  if not @is_hard { return ending }
+  ending + ["", "You spent {@spent}p. The postman rates you: {purse.rating(@spent)}."]
 }
 
 // Everyone who got a letter today writes one reply, before the street changes.

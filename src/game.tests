@@ -371,6 +371,7 @@ test "the game is won by reading each parcel's address on the day it was written
       expect game.chores.are_done()
       expect morning.contains("in {game.day() - 1} days and with 0 wrong doors")
       expect morning.contains("you know {game.book.people().size} of your 16 neighbors")
+      expect morning.ends_with("as long as you like.")
     }
 
     for errand in copy game.chores.held {

@@ -1,5 +1,6 @@
 // The hard game, as a player sees it.
 import ./command
+import ./errands { Item }
 import ./game { Game }
 import ./sample
 
@@ -164,4 +165,37 @@ test "in the ordinary game, advice is like any other line that's no command" {
   if each(false, true) { _ = enter(edit village, "to the house past the white pug") }
   rest = each("ladder", "the ladder", "ladder: Please")
   expect enter(edit village, "advice {rest}") == enter(edit village, "dance {rest}")
+}
+
+// The items in the list of parcels.
+fn held(list: Str) -> List<Text> {
+  Item.all.map(item => "{item.name}").filter(name => list.contains("The {name} is for"))
+}
+
+// Adds up the amounts on the lines of postage and advice.
+fn charges(said: Str) -> Int {
+  ["Postage: ", "Advice: "].sum(label => {
+    amount = said.cut_text(label).1 else return 0
+    amount.cut('p').0.to_int() else panic("a charge is a number")
+  })
+}
+
+test "advice alone wins the game, and the rating counts all that it cost" (seed: u32) {
+  var village = Game(seed, is_hard: true), spent = 0, morning = ""
+  _ = enter(edit village, "to the oldest person")
+  for _ in 0..20 {
+    morning = enter(edit village, "sleep")
+    if morning.contains("voted you an address") { break }
+    for item in held(morning) {
+      advice = enter(edit village, "advice {item}")
+      if advice.contains("nothing left") { continue }
+      receipt = enter(edit village, "send {item} to {advised(advice)}")
+      expect receipt.contains("Delivered")
+      spent += charges(advice) + charges(receipt)
+    }
+  }
+
+  expect morning.contains("with 0 wrong doors")
+  expect morning.ends_with("like.  You spent {spent}p. The postman rates you: Valued Customer.")
+  expect not enter(edit village, "sleep").contains("rates you")
 }

@@ -15,3 +15,7 @@ pub fn price(typed: Str) -> Int {
 }
 
 pub fn postage(parcel: Letter) -> Int { price(parcel.typed) + answer_price * parcel.answers }
+
+pub fn rating(spent: Int) -> Str {
+  if spent <= 28 { "Postmaster" } else if spent <= 45 { "Sorter" } else { "Valued Customer" }
+}
