@@ -110,7 +110,8 @@ pub fn Game.respond(edit self, request: Command) -> List<Text> {
     :look_back("yesterday") => @look(@day() - 1)
     :look_back(word) => if word.to_int() is some(day) { @look(day) } else { @no_such_day() }
     :sleep => @sleep()
-    :help => [help.commands]
+    :help if @is_hard => [help.commands, "", help.hard_rules]
+    :help => [help.commands, help.about_hard]
     :words => [help.words]
     :quit => postman.says("Leaving? I'll forward your post, if you can say what you're near.")
     :dont_know | :never_mind if @round.query is none => postman.says("I didn't ask you anything.")

@@ -2,6 +2,7 @@
 import ./command
 import ./errands { Item }
 import ./game { Game }
+import ./help
 import ./sample
 
 // Types a line, and returns the response without its line breaks.
@@ -198,4 +199,15 @@ test "advice alone wins the game, and the rating counts all that it cost" (seed:
   expect morning.contains("with 0 wrong doors")
   expect morning.ends_with("like.  You spent {spent}p. The postman rates you: Valued Customer.")
   expect not enter(edit village, "sleep").contains("rates you")
+}
+
+test "help explains the hard game, or else has one line about it" {
+  var hard = Game(1, is_hard: true), ordinary = Game(1)
+  rules = enter(edit hard, "help")
+  for topic in ["send ITEM", "freckled", "1p a word", "3p", "6p", "advice ITEM", "28p", "45p"] {
+    expect rules.contains(topic)
+  }
+
+  added = enter(edit ordinary, "help").strip_prefix(help.commands) else panic("it begins as it did")
+  expect added.contains("--hard") and not added.has('\n')
 }

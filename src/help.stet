@@ -32,6 +32,26 @@ pub const commands = """
   stale, look at the day that it was written, and describe the place afresh.
   """
 
+pub const about_hard = "For a harder game, with postage and forbidden words, start with --hard."
+
+pub const hard_rules = """
+  This is the hard game. Letters and replies are free, but parcels have rules:
+
+  Words    A parcel's address may not have a look (barefoot, bespectacled,
+           freckled, sunburnt, tattooed or whistling). Nor may it have a role,
+           breed, coat or door color from the description that 'parcels' shows
+           for it, even after 'not' or 'without'.
+  Postage  1p a word, paid on delivery, to the right door or the wrong one.
+           'The', 'a', 'an', 's, punctuation and the message are free. Each
+           answer that the postman accepts adds 3p, and may be a forbidden word.
+  Purse    It starts at 6p, and gains 6p every night. Postage may take it below
+           zero, but at zero or below he takes no new parcel.
+  Advice   'advice ITEM' costs 5p, and gives an allowed address that fits the
+           owner alone today. Your purse has to hold more than 5p.
+  Rating   Spend up to 28p in all to end as Postmaster, or up to 45p as Sorter.
+           Any more, and you're a Valued Customer.
+  """
+
 pub const words = """
   People  person, man, woman, owner of, neighbor of, housemate of
           widow, baker, beekeeper, doctor, fiddler, gardener, sailor
