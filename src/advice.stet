@@ -8,7 +8,7 @@ import ./street { Row, Street }
 
 pub fn suggest(today: Street, errand: Errand) -> Text {
   claim picks_out(today, result, errand.owner)
-  claim own_words.first_forbidden(result, errand.address) is none
+  claim own_words.is_allowed(result, errand.address)
 
   home = errand.owner.home
   by_dogs_and_doors = directions.direct_ways(today, home) + directions.roundabout_ways(today, home)

@@ -62,6 +62,11 @@ pub fn Errands.are_done(self) -> Bool {
 pub fn Errands.holds(self, item: Item) -> Bool { @held.any(errand => errand.item == item) }
 
 pub fn Errands.errand_for(self, item: Item) -> Errand {
+  claim @held.has(result) and result.item == item
+  claim every errand in @held {
+    if errand.item == item { errand == result }
+  }
+
   @held.first_where(errand => errand.item == item) else panic("the player holds it")
 }
 

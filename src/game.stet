@@ -29,6 +29,8 @@ pub type Game {
 }
 
 pub fn Game.new(seed: u32, is_hard: Bool = false) -> Game {
+  claim result.is_hard == is_hard and result.keeps_to_own_words() and result.balance() == 6
+
   var rng = random.new(seed)
   first_day = street.generate(edit rng)
   Game.on(first_day, rng, is_hard)
@@ -63,6 +65,42 @@ spec fn are_settled(before: Errands, deliveries: [Delivery], after: Errands) -> 
   }
 }
 
+spec fn Game.is_in_own_words(self, letter: Letter) -> Bool {
+  every errand in @chores.held {
+    if letter.parcel == errand.item { own_words.is_allowed(letter.typed, errand.address) }
+  }
+}
+
+// No parcel that he has delivered today, or is asking about, was typed with a forbidden word.
+spec fn Game.keeps_to_own_words(self) -> Bool {
+  if @is_hard {
+    (every delivery in @round.deliveries { @is_in_own_words(delivery.letter) })
+      and if @round.query is some(open) { @is_in_own_words(open.letter) }
+  }
+}
+
+spec fn Game.has_taken(self, letter: Letter) -> Bool {
+  (@round.query is some(open) and open.letter == letter)
+    or any delivery in @round.deliveries { delivery.letter == letter }
+}
+
+spec fn Game.tells_of(self, reason: Str, pence: Int, before: Game, lines: [Text]) -> Bool {
+  @balance() == before.balance() - pence
+    and lines.last() == "{reason}: {pence}p. Purse: {@balance()}p."
+}
+
+// A parcel that has just been delivered in the hard game is paid for, and nothing else is.
+spec fn Game.has_billed_postage(self, before: Game, lines: [Text]) -> Bool {
+  if @is_hard
+      and @round.deliveries.size > before.round.deliveries.size
+      and @round.deliveries.last() is some(added)
+      and added.letter.parcel is not none {
+    @tells_of("Postage", purse.price(added.letter.typed) + 3 * added.letter.answers, before, lines)
+  } else {
+    @balance() == before.balance()
+  }
+}
+
 // Returns the lines to print.
 pub fn Game.respond(edit self, request: Command) -> List<Text> {
   // Until the player sleeps, the street stands still, and no delivery is taken back.
@@ -80,7 +118,7 @@ pub fn Game.respond(edit self, request: Command) -> List<Text> {
   claim if @round.deliveries.size > old @round.deliveries.size {
     @round.deliveries.last() is some(added)
       and (request.message().is_empty() or added.letter.message == request.message())
-      and if request is :other(_, _) and (old @round.query) is some(open) {
+      and if request is :other(_, _) | :advice(_, _) and (old @round.query) is some(open) {
         added.letter.message == open.letter.message and added.letter.parcel == open.letter.parcel
       }
   }
@@ -96,6 +134,34 @@ pub fn Game.respond(edit self, request: Command) -> List<Text> {
   // Overnight, a parcel goes home if it was delivered to its owner. The player still holds any
   // other, and none that's home is ever lent again.
   claim if request is :sleep { are_settled(old @chores, old @round.deliveries, @chores) }
+
+  // It holds of a new game, and so after any number of lines.
+  claim @is_hard == old @is_hard and if (old self).keeps_to_own_words() { @keeps_to_own_words() }
+
+  // A parcel's `typed` is the address on the line that sent it, and `answers` counts those since.
+  claim every letter: Letter {
+    if letter.parcel is not none and @has_taken(letter) and not (old self).has_taken(letter) {
+      if request is :send(_, directions, _) {
+        letter.typed == directions and letter.answers == 0
+      } else {
+        (old @round.query) is some(open)
+          and letter.parcel == open.letter.parcel
+          and letter.typed == open.letter.typed
+          and letter.answers == open.letter.answers + 1
+      }
+    }
+  }
+
+  // The purse gains 6p a night, and loses only what the last line of the response tells of.
+  claim if request is :sleep {
+    @balance() == (old self).balance() + 6
+  } else {
+    @has_billed_postage(old self, result)
+      or (@is_hard and request is :advice(_, _) and @tells_of("Advice", 5, old self, result))
+  }
+
+  // Of all that the replies and the nights depend on, the day changes only its deliveries.
+  claim if request is not :sleep { identical(@rng, old @rng) and identical(@book, old @book) }
 
   match request {
     :nothing => []
@@ -229,6 +295,8 @@ fn Game.collect_replies(edit self) -> List<Reply> {
 
 // While a question is open, a stray answer mustn't go out as a new letter.
 fn Game.answer_or_write(edit self, words: Str, message: Str) -> List<Text> {
+  claim @has_billed_postage(old self, result)
+
   if @round.query is some(open) {
     if not message.is_empty() {
       return @ask(
@@ -260,6 +328,19 @@ fn Game.ask(self, preamble: Str) -> List<Text> {
 }
 
 fn Game.send(edit self, item_name: Str, directions: Str, message: Str) -> List<Text> {
+  // With a penny in the purse, an address like those that he advises goes straight to the owner.
+  claim every errand in old @chores.held {
+    if errand.item.name == item_name
+        and (every delivery in old @round.deliveries { delivery.letter.parcel != errand.item })
+        and (old self).balance() > 0
+        and own_words.is_allowed(directions, errand.address)
+        and picks_out(@round.today, directions, errand.owner) {
+      @round.deliveries.last() is some(added)
+        and added.letter.parcel == errand.item
+        and added.recipient == errand.owner
+    }
+  }
+
   @round.withdraw()
   item = @parcel_in_hand(item_name) catch refusal { return refusal.lines }
   @write(directions, message, parcel: item)
@@ -267,6 +348,12 @@ fn Game.send(edit self, item_name: Str, directions: Str, message: Str) -> List<T
 
 // He refuses to take the last penny, so that the parcel can still be sent.
 fn Game.advise(edit self, item_name: Str) -> List<Text> {
+  // Advice changes only the purse, so an open question stays open.
+  claim identical(self, Game { ..old self, spent: @spent })
+
+  // If it's paid for, there's a penny left to send the parcel.
+  claim @spent == old @spent or (@tells_of("Advice", 5, old self, result) and @balance() > 0)
+
   item = @parcel_in_hand(item_name) catch refusal { return refusal.lines }
   if @balance() <= purse.advice_price {
     return postman.says("Advice is {purse.advice_price}p, and you'd have nothing left for postage.")
@@ -293,6 +380,9 @@ fn Game.parcel_in_hand(self, item_name: Str) -> Item {
 }
 
 fn Game.write(edit self, directions: Str, message: Str, parcel: Item? = none) -> List<Text> {
+  claim @has_billed_postage(old self, result)
+  claim if (old self).keeps_to_own_words() { @keeps_to_own_words() }
+
   @round.withdraw()
   envelope = address.read(directions) catch problem {
     return postman.says(postman.complaint(problem))
@@ -308,6 +398,12 @@ fn Game.write(edit self, directions: Str, message: Str, parcel: Item? = none) ->
 
 // Why he won't take this parcel in the hard game, though he can read its address.
 fn Game.objection(self, item: Item, directions: Str) -> Text? {
+  claim every errand in @chores.held {
+    if errand.item == item {
+      (result is none) == (@balance() > 0 and own_words.is_allowed(directions, errand.address))
+    }
+  }
+
   if @balance() <= 0 { return "Your purse is empty, and I don't give credit." }
   word = try own_words.first_forbidden(directions, @chores.errand_for(item).address)
   "Not '{word}', not on this parcel. Use your own words."
@@ -322,6 +418,12 @@ fn Game.reply_to(edit self, name: Str, message: Str) -> List<Text> {
 }
 
 fn Game.hand_over(edit self, letter: Letter) -> List<Text> {
+  claim @has_billed_postage(old self, result)
+  claim if (old self).keeps_to_own_words()
+      and (not @is_hard or (old self).is_in_own_words(letter)) {
+    @keeps_to_own_words()
+  }
+
   match @round.post(letter) {
     :delivered(_) => {
       receipt = postman.says(postman.receipt(@round.deliveries.size - 1))
