@@ -31,3 +31,24 @@ sleep' | head -n 7300
 } | "$PROGRAM" --seed 1 > out
 grep -q '=== Day 3651 ===' out
 grep -q 'as it was on day 1:' out
+
+# The hard game: a huge address, a huge message, the dearest parcel and a huge name for one.
+{
+  printf 'to the house opposite the black terrier\nto the oldest person\nsleep\n'
+  echo "send ladder to $(repeat 'freckled ' 1000000)"
+  echo "advice $(repeat 'ladder' 1000000)"
+  echo "send ladder to oldest person$(repeat ' nearest person' 99): $(repeat 'hello ' 1000000)"
+  echo 'sleep'
+} | "$PROGRAM" --seed 1 --hard > out
+grep -q 'I stop reading at 200 words' out
+grep -q '^You have no ladderladder' out
+grep -q '^Postage: 200p. Purse: -188p.$' out
+
+# Ten years of advice, which never runs out.
+{
+  printf 'to the house opposite the black terrier\nsleep\n'
+  yes 'advice ladder
+sleep' | head -n 7300
+} | "$PROGRAM" --seed 1 --hard > out
+test "$(grep -c '^Advice: 5p' out)" = 3650
+grep -q 'Purse: 3662p.$' out
