@@ -6,7 +6,7 @@ import ./book { Book, Entry }
 import ./command { Command }
 import ./description
 import ./directions { picks_out }
-import ./errands { Errands, Item }
+import ./errands { Errand, Errands, Item }
 import ./help
 import ./night
 import ./own_words
@@ -327,17 +327,25 @@ fn Game.ask(self, preamble: Str) -> List<Text> {
   postman.says("{preamble} I count {count} people who fit. {open.questions[0].text()}")
 }
 
+spec fn Game.is_sure_to_reach(self, errand: Errand, directions: Str) -> Bool {
+  @balance() > 0
+    and own_words.is_allowed(directions, errand.address)
+    and picks_out(@round.today, directions, errand.owner)
+}
+
+spec fn Game.has_sent_home(self, errand: Errand) -> Bool {
+  @round.deliveries.last() is some(added)
+    and added.letter.parcel == errand.item
+    and added.recipient == errand.owner
+}
+
 fn Game.send(edit self, item_name: Str, directions: Str, message: Str) -> List<Text> {
   // With a penny in the purse, an address like those that he advises goes straight to the owner.
   claim every errand in old @chores.held {
     if errand.item.name == item_name
         and (every delivery in old @round.deliveries { delivery.letter.parcel != errand.item })
-        and (old self).balance() > 0
-        and own_words.is_allowed(directions, errand.address)
-        and picks_out(@round.today, directions, errand.owner) {
-      @round.deliveries.last() is some(added)
-        and added.letter.parcel == errand.item
-        and added.recipient == errand.owner
+        and (old self).is_sure_to_reach(errand, directions) {
+      @has_sent_home(errand)
     }
   }
 
@@ -367,6 +375,13 @@ type Refusal { lines: List<Text> }
 
 // Finds a parcel that the player holds, and that hasn't been delivered today.
 fn Game.parcel_in_hand(self, item_name: Str) -> Item {
+  claim every errand in @chores.held {
+    if errand.item.name == item_name
+        and every delivery in @round.deliveries { delivery.letter.parcel != errand.item } {
+      succeeds and result == errand.item
+    }
+  }
+
   item = Item.all.first_where(each => each.name == item_name and @chores.holds(each))
     else fail Refusal { lines: ["You have no {item_name} to send."] + @parcels() }
 
@@ -382,6 +397,11 @@ fn Game.parcel_in_hand(self, item_name: Str) -> Item {
 fn Game.write(edit self, directions: Str, message: Str, parcel: Item? = none) -> List<Text> {
   claim @has_billed_postage(old self, result)
   claim if (old self).keeps_to_own_words() { @keeps_to_own_words() }
+  claim every errand in old @chores.held {
+    if parcel == errand.item and (old self).is_sure_to_reach(errand, directions) {
+      @has_sent_home(errand)
+    }
+  }
 
   @round.withdraw()
   envelope = address.read(directions) catch problem {
