@@ -65,6 +65,10 @@ spec fn are_settled(before: Errands, deliveries: [Delivery], after: Errands) -> 
   }
 }
 
+spec fn adds_one_at_most(before: [Delivery], after: [Delivery]) -> Bool {
+  after == before or (after.last() is some(added) and after == before + [added])
+}
+
 spec fn Game.is_in_own_words(self, letter: Letter) -> Bool {
   every errand in @chores.held {
     if letter.parcel == errand.item { own_words.is_allowed(letter.typed, errand.address) }
@@ -108,9 +112,7 @@ pub fn Game.respond(edit self, request: Command) -> List<Text> {
     @round.today == old @round.today
       and @past == old @past
       and @chores == old @chores
-      and (@round.deliveries == old @round.deliveries
-        or (@round.deliveries.last() is some(added)
-          and @round.deliveries == old @round.deliveries + [added]))
+      and adds_one_at_most(old @round.deliveries, @round.deliveries)
   }
 
   // If a line gets a letter delivered, that letter has the line's message. An answer has none, so
@@ -295,6 +297,12 @@ fn Game.collect_replies(edit self) -> List<Reply> {
 
 // While a question is open, a stray answer mustn't go out as a new letter.
 fn Game.answer_or_write(edit self, words: Str, message: Str) -> List<Text> {
+  claim adds_one_at_most(old @round.deliveries, @round.deliveries)
+  claim if @round.deliveries.size > old @round.deliveries.size {
+    @round.deliveries.last() is some(added)
+      and (message.is_empty() or added.letter.message == message)
+  }
+
   claim @has_billed_postage(old self, result)
 
   if @round.query is some(open) {
@@ -395,6 +403,11 @@ fn Game.parcel_in_hand(self, item_name: Str) -> Item {
 }
 
 fn Game.write(edit self, directions: Str, message: Str, parcel: Item? = none) -> List<Text> {
+  claim adds_one_at_most(old @round.deliveries, @round.deliveries)
+  claim if @round.deliveries.size > old @round.deliveries.size {
+    @round.deliveries.last() is some(added) and added.letter.message == message
+  }
+
   claim @has_billed_postage(old self, result)
   claim if (old self).keeps_to_own_words() { @keeps_to_own_words() }
   claim every errand in old @chores.held {
@@ -438,6 +451,11 @@ fn Game.reply_to(edit self, name: Str, message: Str) -> List<Text> {
 }
 
 fn Game.hand_over(edit self, letter: Letter) -> List<Text> {
+  claim adds_one_at_most(old @round.deliveries, @round.deliveries)
+  claim if @round.deliveries.size > old @round.deliveries.size {
+    @round.deliveries.last() is some(added) and added.letter == letter
+  }
+
   claim @has_billed_postage(old self, result)
   claim if (old self).keeps_to_own_words()
       and (not @is_hard or (old self).is_in_own_words(letter)) {
