@@ -404,6 +404,12 @@ fn Game.parcel_in_hand(self, item_name: Str) -> Item {
 
 fn Game.write(edit self, directions: Str, message: Str, parcel: Item? = none) -> List<Text> {
   claim adds_one_at_most(old @round.deliveries, @round.deliveries)
+  claim every letter: Letter {
+    if @has_taken(letter) and not (old self).has_taken(letter) {
+      letter.parcel == parcel and letter.typed == directions and letter.answers == 0
+    }
+  }
+
   claim if @round.deliveries.size > old @round.deliveries.size {
     @round.deliveries.last() is some(added) and added.letter.message == message
   }
@@ -423,6 +429,13 @@ fn Game.write(edit self, directions: Str, message: Str, parcel: Item? = none) ->
 
   if @is_hard and parcel is some(item) and @objection(item, directions) is some(speech) {
     return postman.says(speech)
+  }
+
+  // He reads the address just as `picks_out` does.
+  prove every person: Person {
+    if picks_out(@round.today, directions, person) {
+      description.residents(@round.today, envelope.description) == [person]
+    }
   }
 
   used_to_reach = @book.last_reached(envelope)
@@ -452,6 +465,14 @@ fn Game.reply_to(edit self, name: Str, message: Str) -> List<Text> {
 
 fn Game.hand_over(edit self, letter: Letter) -> List<Text> {
   claim adds_one_at_most(old @round.deliveries, @round.deliveries)
+  claim if description.residents(@round.today, letter.address.description) is [recipient] {
+    @round.deliveries.last() == Delivery { letter, recipient }
+  }
+
+  claim every other: Letter {
+    if @has_taken(other) and not (old self).has_taken(other) { other == letter }
+  }
+
   claim if @round.deliveries.size > old @round.deliveries.size {
     @round.deliveries.last() is some(added) and added.letter == letter
   }
