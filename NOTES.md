@@ -1,9 +1,12 @@
 # Notes
 
 ## Open questions about the spec
-- In the hard game, is "Nobody fits" one of the refusals that `send` makes before it checks the
-  purse and the words? We say no. He only looks for the recipient once he has taken the parcel, so
-  an address that fits nobody and has a forbidden word is refused for the word.
+- Should a villager keep a signature that has gone stale? The ticket on signatures makes no
+  exception, but one that now fits nobody, several people or somebody else would break rule 2. We
+  keep rule 2: just then, they make up a new signature, and stick to that one.
+- Is a misleading night the only way that a kept signature may change the rest of a game? We say
+  no. `reply` goes by the printed signature, so it may reach someone else than a new one would have.
+  The remark on whom an address used to reach goes by the printed signatures too.
 
 ## Rules that must always hold
 1. My letter is delivered only when exactly one resident fits its address that day, and it goes to
@@ -16,14 +19,16 @@
    that's true of the person I mean always leaves them.
 4. Everyone who gets a letter from me writes back the next morning, and nobody else does.
 5. The same options and the same lines give the same game, and nothing that I type crashes it. With
-   the same seed, the same deliveries bring the same replies and nights in the ordinary game and the
-   hard one, with or without advice.
+   the same seed, the same deliveries bring the same replies, signatures and nights in the ordinary
+   game and the hard one, with or without advice.
 6. Each parcel is in exactly one place: still lent, held by me or returned to its owner.
 7. In the hard game, no parcel is delivered if the address that I typed has a word that's forbidden
    for it.
 8. I'm never stuck. On any day, for any parcel that I hold, advice that I pay for gives an address
    that he'll take, and that reaches its owner without a question.
 9. My purse is always 6p for each day so far, less the postage and advice that I've been told of.
+10. `book` shows, and `reply` uses, the very signature that was printed on that person's latest
+    letter.
 
 ## Other rules that a player would notice
 - The street has twelve houses in two facing rows, sixteen residents and eight dogs. People never
@@ -34,6 +39,12 @@
   envelope, and delivers when exactly one resident fits all that's written there.
 - Villagers write in the evening, the street changes overnight, and the reply comes in the morning,
   dated the day before. So a signature can be stale when it's first read.
+- Someone who has written before signs as on their last letter, word for word, if that picks out
+  them alone on the evening that they write, even if it didn't on some day in between. It doesn't
+  matter what they're answering, or how it was addressed. They don't look back past their last letter.
+- `book` and `reply` give the day of a person's latest letter, however old its signature is.
+- Gossip, the descriptions that come with parcels and the news are made up afresh each time. Keeping
+  a signature doesn't change which ones are drawn.
 - An address of over 200 words, counting commas and parentheses, is refused. The postman's yes-or-no
   guesses may go past that. The letter still goes, but that envelope can't be typed in again.
 - "Past" and "before" mean the very next house on the same side. Counting more than two doors is a
@@ -72,7 +83,8 @@
 - Postage is paid on delivery, to the right door or the wrong one, and may take the purse below zero.
   Sending a parcel again starts a new price. At zero or below, he takes no new parcel.
 - `send` refuses a parcel that isn't held or was delivered today, then an address that he can't
-  read, then an empty purse, and then a forbidden word. Each takes back a waiting letter.
+  read, then an empty purse, and then a forbidden word. Each takes back a waiting letter. He only
+  looks for the recipient after those, so the purse and the words come before "Nobody fits".
 - Advice costs 5p each time. It's refused, free, for a parcel that isn't held or was delivered today,
   and then unless the purse holds more than 5p. It leaves an open question open, and the parcel's
   description as it was.
