@@ -16,6 +16,8 @@ pub fn Book.new() -> Book { Book {} }
 
 pub fn Book.people(self) -> List<Person> { @entries.keys() }
 
+pub fn Book.signature_of(self, person: Person) -> Text? { @entries.get(person)?.signed.text }
+
 pub fn Book.record(edit self, entry: Entry) {
   @entries[entry.person] = entry
   @remember(entry.signed, entry.person)

@@ -284,8 +284,16 @@ fn Game.collect_replies(edit self) -> List<Reply> {
     }
 
     letters = deliveries.map(delivery => delivery.letter)
-    answer =
-      reply.compose(@round.today, @day(), writer, letters, @book.people(), edit @chores, edit @rng)
+    answer = reply.compose(
+      @round.today,
+      @day(),
+      writer,
+      letters,
+      @book.people(),
+      edit @chores,
+      edit @rng,
+      @book.signature_of(writer),
+    )
     signed = address.read(answer.signature) catch _ { panic("a signature can always be read") }
     for letter in letters { @book.remember(letter.address, writer) }
     @book.record(Entry { person: writer, day: @day(), signed, used: letters[0].address })

@@ -288,6 +288,29 @@ test "a reply that reaches the person it names mentions nobody else" {
   expect game.recipients() == "edith" and game.formers_in_reply() == ""
 }
 
+// Writes to Edith on this street, and returns how she signs her reply.
+fn Game.ediths_signature_on(edit self, today: Street) -> Text {
+  @round = Round(today)
+  _ = @enter("to the youngest person")
+  sample.mentions(@enter("sleep").cut_text("'---").0).last() else panic("it's signed")
+}
+
+test "a stale signature is replaced, and the new one is kept even when the old one fits again" {
+  var game = game_after_the_spaniel_moved()
+  game.set_signature("edith", "the woman past the spaniel")
+  replacement = game.ediths_signature_on(game.round.today)
+  expect replacement != "the woman past the spaniel"
+  expect game.ediths_signature_on(sample.lane()) == replacement
+}
+
+test "a signature that was stale only between two letters is kept" {
+  var game = game_after_the_spaniel_moved()
+  game.set_signature("edith", "the woman past the spaniel")
+  _ = game.enter("reply Edith")
+  expect game.enter("sleep").contains("Ida Crake")
+  expect game.ediths_signature_on(sample.lane()) == "the woman past the spaniel"
+}
+
 test "an old address is known again when an answer completes it" {
   var game = sample_game(), moved = sample.lane()
   for line in ["to the house with the terrier", "white", "sleep"] { _ = game.enter(line) }

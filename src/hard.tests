@@ -117,6 +117,14 @@ test "an empty purse takes back the waiting letter, but letters still go" {
   expect enter(edit village, "to the oldest person").ends_with("Delivered.\"")
 }
 
+test "he minds an empty purse before he looks for the recipient" {
+  var village = second_day()
+  line = "send umbrella to the woman with a collie"
+  expect enter(edit village, line).contains("Nobody fits")
+  _ = enter(edit village, "send ladder to the oldest person" + ", a person".repeat(10))
+  expect enter(edit village, line).contains("purse is empty")
+}
+
 test "the ordinary game has no purse" {
   var village = second_day(is_hard: false)
   for line in ["send ladder to the oldest person" + ", a person".repeat(20), "parcels"] {

@@ -19,6 +19,7 @@ pub fn compose(
   known: [Person],
   edit chores: Errands,
   edit rng: random.Rng,
+  last_signature: Text? = none,
 ) -> Reply {
   claim result.writer == writer and result.day == day
   claim directions.picks_out(today, result.signature, writer)
@@ -81,7 +82,15 @@ pub fn compose(
     paragraphs.push(chores.begin(today, day, owner, edit rng))
   }
 
-  Reply { writer, day, paragraphs, signature: directions.describe(today, writer, edit rng) }
+  Reply { writer, day, paragraphs, signature: sign(today, writer, last_signature, edit rng) }
+}
+
+// A writer sticks to their last signature, unless it no longer picks them out.
+fn sign(today: Street, writer: Person, last_signature: Text?, edit rng: random.Rng) -> Text {
+  // This is drawn even if it isn't used, so that keeping a signature doesn't shift later draws.
+  fresh = directions.describe(today, writer, edit rng)
+  if last_signature is some(last) and directions.picks_out(today, last, writer) { return last }
+  fresh
 }
 
 fn last_message(letters: [Letter]) -> Text? {

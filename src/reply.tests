@@ -82,3 +82,27 @@ test "people write of their own dogs, and send parcels only to other houses" (se
     }
   }
 }
+
+// Edith's reply, and the next number that's drawn after it.
+fn from_edith(seed: u32, last_signature: Text?) -> (Reply, Int) {
+  var rng = random.new(seed)
+  var chores = Errands(edit rng)
+  lane = sample.lane()
+  edith = lane.people[5]
+  answer = compose(lane, 2, edith, [letter("")], [edith], edit chores, edit rng, last_signature)
+  (answer, rng.below(1_000_000))
+}
+
+test "a signature that still fits is kept, and changes neither the letter nor later draws" (
+  seed: u32,
+) {
+  signature = "the woman past the spaniel"
+  (fresh, next_draw) = from_edith(seed, none)
+  expect from_edith(seed, signature) == (Reply { ..fresh, signature }, next_draw)
+}
+
+test "a signature that now fits nobody, several or somebody else is given up" (seed: u32) {
+  stale =
+    each("the fiddler with the pug", "the person opposite a red door", "the baker with the spaniel")
+  expect from_edith(seed, stale) == from_edith(seed, none)
+}
