@@ -514,3 +514,50 @@ test "the rules hold whatever is typed" (seed: u32, moves: List<Move>) {
 
   game.sleep_and_check()
 }
+
+// What was printed on someone's latest letter.
+data Signed { day: Int, text: Text }
+
+// Sleeps, and checks each letter's signature against its writer's last one.
+fn Game.sleep_and_read_signatures(edit self, edit latest: Map<Person, Signed>) {
+  evening = @round.today
+  day = @day()
+  for letter in @enter("sleep").split_text("'---") {
+    writer = evening.people.first_where(person => letter.contains(person.name.text)) else continue
+    text = sample.mentions(letter).last() else panic("it's signed")
+    expect description.residents(evening, address.read(text).description) == [writer]
+    if latest.get(writer) is some(last) and last.text != text {
+      expect description.residents(evening, address.read(last.text).description) != [writer]
+    }
+
+    latest[writer] = Signed { day, text }
+  }
+}
+
+test "a signature lasts while it fits, and book and reply have the latest that was printed" (
+  seed: u32,
+  is_hard: Bool,
+  moves: List<Move>,
+) {
+  var game = Game(seed, is_hard), latest = Map<Person, Signed>()
+  for line in ["to the youngest person", "to the oldest person"] { _ = game.enter(line) }
+  game.sleep_and_read_signatures(edit latest)
+  for move in moves {
+    line = game.line_for(move) else continue
+    if command.parse(line) is :sleep {
+      game.sleep_and_read_signatures(edit latest)
+    } else {
+      _ = game.enter(line)
+    }
+  }
+
+  _ = game.enter("to the youngest person")
+  game.sleep_and_read_signatures(edit latest)
+  expect latest.size >= 2
+  listed = game.enter("book").replace("   ", " ")  // A long entry takes two lines.
+  for person, last in latest {
+    expect listed.contains("{person.name.text}, day {last.day}: [{last.text}]")
+    expect game.enter("reply {person.name.text}")
+      .starts_with("You copy out the address from day {last.day}: [{last.text}].")
+  }
+}

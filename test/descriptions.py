@@ -67,11 +67,22 @@ def check_village(seed):
         for things in maps:
             next(t for t in things if t.get("name", "?!") in letter)["words"].append(look)
 
+    signatures, kept, replaced = {}, 0, 0
     for day, letter in letters:
         for text in re.findall(r"\[(.*?)\]", letter):
             found = fitting(maps[int(day) - 1], text.split())
             assert len(found) == 1, f"village {seed}, day {day}: {text} fits {found}"
         assert found[0]["name"] in letter, f"village {seed}, day {day}: signed as someone else"
+
+        # The last description is the signature, which changes only when the old one is stale.
+        name = found[0]["name"]
+        if name in signatures:
+            still_fits = fitting(maps[int(day) - 1], signatures[name].split()) == found
+            assert (text == signatures[name]) == still_fits, f"village {seed}, day {day}: {name}"
+            kept += still_fits
+            replaced += not still_fits
+        signatures[name] = text
+    assert kept > replaced > 0
 
 
 for village in range(10):
