@@ -18,6 +18,8 @@ pub fn Book.people(self) -> List<Person> { @entries.keys() }
 
 pub fn Book.signature_of(self, person: Person) -> Text? { @entries.get(person)?.signed.text }
 
+pub spec fn Book.entry_for(self, person: Person) -> Entry? { @entries.get(person) }
+
 pub fn Book.record(edit self, entry: Entry) {
   @entries[entry.person] = entry
   @remember(entry.signed, entry.person)

@@ -247,6 +247,23 @@ fn Game.ending(self) -> List<Text> {
   ending + ["", "You spent {@spent}p. The postman rates you: {purse.rating(@spent)}."]
 }
 
+// A signature in the book is used again if it still picks out its writer.
+spec fn sticks_to_signature(answer: Reply, addresses: Book, today: Street) -> Bool {
+  if addresses.entry_for(answer.writer) is some(last)
+      and picks_out(today, last.signed.text, answer.writer) {
+    answer.signature == last.signed.text
+  }
+}
+
+// The book has this reply's day, and its signature as the postman reads it.
+spec fn is_recorded(answer: Reply, addresses: Book) -> Bool {
+  signed = address.read(answer.signature) catch _ { return false }
+  addresses.entry_for(answer.writer) is some(entry)
+    and entry.person == answer.writer
+    and entry.day == answer.day
+    and entry.signed == signed
+}
+
 // Everyone who got a letter today writes one reply, before the street changes.
 fn Game.collect_replies(edit self) -> List<Reply> {
   claim every person: Person {
@@ -256,6 +273,16 @@ fn Game.collect_replies(edit self) -> List<Reply> {
 
   claim every answer in result {
     answer.day == @past.size + 1 and picks_out(@round.today, answer.signature, answer.writer)
+  }
+
+  claim every answer in result { sticks_to_signature(answer, old @book, @round.today) }
+
+  // Each reply goes in the book, and the entries of those who didn't write stay as they were.
+  claim every answer in result { is_recorded(answer, @book) }
+  claim every person: Person {
+    if not result.any(answer => answer.writer == person) {
+      @book.entry_for(person) == (old @book).entry_for(person)
+    }
   }
 
   claim @round == old @round and @past == old @past
@@ -282,6 +309,14 @@ fn Game.collect_replies(edit self) -> List<Reply> {
         }
       }
     }
+
+    invariant every person: Person {
+      if _rest.has(person) or not bundles.has(person) {
+        @book.entry_for(person) == (old @book).entry_for(person)
+      }
+    }
+
+    invariant every answer in replies { sticks_to_signature(answer, old @book, @round.today) }
 
     letters = deliveries.map(delivery => delivery.letter)
     answer = reply.compose(

@@ -23,6 +23,9 @@ pub fn compose(
 ) -> Reply {
   claim result.writer == writer and result.day == day
   claim directions.picks_out(today, result.signature, writer)
+  claim if last_signature is some(last) and directions.picks_out(today, last, writer) {
+    result.signature == last
+  }
 
   // The writer keeps each parcel of theirs that came in these letters. The player goes on holding
   // every other one, for the same owner.
