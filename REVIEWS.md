@@ -31,3 +31,49 @@
 - Size: 200,000 letters in one day took 0.4 s. Twenty days of 42 addresses of about 200 words, full
   of "nearest", took 17 s. 3,000 seeds across the whole range each made a village and two nights.
 - A full envelope still arrives by the postman's guesses, with its message, as NOTES.md says.
+
+## 2027-01-07, at 364dca9: one bug
+
+Every input is typed on day 1 of `--seed 1`.
+
+### Bug: "the green one" fits nothing, so a letter goes to the very house that it rules out
+- **Input:** `to the youngest person in a blue house not opposite a green one`, then `sleep`.
+- **Right answer:** Ned Tolliver, who gets it when the last word is "house". Of the two blue houses,
+  his faces a red one, and Wilf Jessop's faces a green one. Refusing the wording would do too, since
+  `words` doesn't list "one". But a letter may only go to someone who fits its address (rule 1).
+- **What it did:** "Exactly one person fits. Delivered.", with no warning, and Wilf writes back.
+
+The postman accepts "the black one" as an answer, so a player has reason to use it in an address.
+More of the same:
+- `to the house opposite the black terrier, not the blue one` goes to Wilf, in the blue house. With
+  "not the blue house", nobody fits, which is right.
+- `to the doctor with a terrier, not the brown one` goes to Wilf, whose only dog is the brown terrier.
+- `to the red house opposite the blue one` gets "Nobody fits. I've looked, and I can't find 'the blue
+  one' today." Tobias Hatch alone fits, and gets it when the last word is "house".
+- With `--hard`, type `to the house opposite the black terrier`, `sleep` and
+  `send ladder to the house with the brown terrier, not the blue one`. Nobody fits, so it should cost
+  nothing. It goes to the blue house, for 7p and a wrong door.
+
+### For the owner to decide
+- **Should he sell advice that can't be used that day?** With `--hard`, type `to the house opposite
+  the black terrier`, `to the oldest person`, `sleep`, `advice ladder` and `advice umbrella`. Sending
+  the ladder as advised leaves -3p, so he refuses the umbrella, and its advice is promised only for
+  that day. Each step follows the ticket, but rule 8 says that he'll take an address that I paid for.
+- **Should the pond take "without a dog"?** `to the widow before the pond without a dog` goes to
+  Hester Vane, who has a poodle, since it's the pond that has no dog. `words` does say that
+  directions describe the noun just before them.
+- **Should "wait" end the day?** Typing `Wait!` at his question takes back the letter and brings the
+  night, which can't be undone. Neither `help` nor the notes say that it means `sleep`.
+
+### What was tried
+- Natural wordings by hand, above all words that he knows but doesn't list, and denials of something
+  that fits nothing. Parentheses are refused in `(the widow) opposite the pug`, in
+  `the widow (opposite the pug)` and before "'s", which misdelivers nothing.
+- 400 games of 8 days, half of them hard and none with `reply`, against the build from before the
+  ticket on signatures. Signatures aside, 279 matched word for word, and the other 121 first differed
+  in a night's news, where the ticket allows it. In 400 ordinary games, the builds from before and
+  after the ticket on the hard game matched byte for byte.
+- 500,000 lines of jumbled words in 100 games, with no crash, and `dunno` until he ran out.
+- Play on a terminal, Ctrl-D, odd and repeated options, and a full output device, which it reports.
+- Unicode controls, direction marks, emoji and the postman's own words in a message.
+- Size: a 100 MB message took 1 s, and 200,000 days of letters took 15 s.
