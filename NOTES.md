@@ -1,12 +1,7 @@
 # Notes
 
 ## Open questions about the spec
-- Should a villager keep a signature that has gone stale? The ticket on signatures makes no
-  exception, but one that now fits nobody, several people or somebody else would break rule 2. We
-  keep rule 2: just then, they make up a new signature, and stick to that one.
-- Is a misleading night the only way that a kept signature may change the rest of a game? We say
-  no. `reply` goes by the printed signature, so it may reach someone else than a new one would have.
-  The remark on whom an address used to reach goes by the printed signatures too.
+None.
 
 ## Rules that must always hold
 1. My letter is delivered only when exactly one resident fits its address that day, and it goes to
@@ -19,8 +14,8 @@
    that's true of the person I mean always leaves them.
 4. Everyone who gets a letter from me writes back the next morning, and nobody else does.
 5. The same options and the same lines give the same game, and nothing that I type crashes it. With
-   the same seed, the same deliveries bring the same replies, signatures and nights in the ordinary
-   game and the hard one, with or without advice.
+   the same seed, the same letters delivered with the same addresses bring the same replies,
+   signatures and nights in the ordinary game and the hard one, with or without advice.
 6. Each parcel is in exactly one place: still lent, held by me or returned to its owner.
 7. In the hard game, no parcel is delivered if the address that I typed has a word that's forbidden
    for it.
@@ -42,6 +37,8 @@
 - Someone who has written before signs as on their last letter, word for word, if that picks out
   them alone on the evening that they write, even if it didn't on some day in between. It doesn't
   matter what they're answering, or how it was addressed. They don't look back past their last letter.
+- A stale signature is replaced, and its writer sticks to the new one. `reply` and the remark on an
+  old address go by the printed signatures.
 - `book` and `reply` give the day of a person's latest letter, however old its signature is.
 - Gossip, the descriptions that come with parcels and the news are made up afresh each time. Keeping
   a signature doesn't change which ones are drawn.
@@ -55,6 +52,8 @@
   house is with those who live in it, so "the red house, with a baker" fits all of them, baker too.
 - "Loudest", "oldest" and "nearest" compare only those that fit the rest of their phrase. "Nearest"
   counts crossing the lane as one door, and a tie fits everyone in it.
+- Nothing is nearest itself. After a comma, "nearest" compares residents, and they're nearest their
+  own house.
 - After "and", "not" and "without" carry over, so "without a pug and a red door" has neither. "No"
   doesn't, so "with no pug and a red door" has a red door.
 - "Who is a baker" needs a comma before it, and is refused without one, even after "and".

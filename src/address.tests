@@ -39,6 +39,11 @@ test "after a comma, nearest compares the residents, and not their doors and dog
   expect who("the house, not a widow, not a sailor, nearest the church") == "percy ravi"
 }
 
+test "nothing is nearest itself, but after a comma, residents are nearest their own house" {
+  expect who("the house nearest the purple house") == "magnus tobias"
+  expect who("the house, nearest the purple house") == "hester"
+}
+
 test "after a comma, a house is still with the people who live in it" {
   expect who("the house with the spaniel, with a baker") == "percy"
   expect who("the house with the spaniel, without a baker") == ""
