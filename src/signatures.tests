@@ -1,16 +1,9 @@
-// The owner's games about signatures.
+// The owner's games about signatures. Mornings are written out in full, since keeping a signature
+// mustn't change the gossip, the parcels or the news.
 import ./command
 import ./game { Game }
 import ./sample
-
-// Types each line that's marked with ">", and expects the lines under it. Mornings are written out
-// in full, since keeping a signature mustn't change the gossip, the parcels or the news.
-fn expect_whole_game(take village: Game, transcript: Str) {
-  for turn in transcript.trim_prefix("> ").split_text("\n> ") {
-    (line, some(expected)) = turn.cut('\n') else panic("each line has a response")
-    expect village.respond(command.parse(line)).join("\n") == expected
-  }
-}
+import ./transcripts { expect_whole_game }
 
 test "a second letter is signed like the first, and the book has its day" {
   transcript = """

@@ -14,6 +14,14 @@ fn expect_game(take village: Game, transcript: Str) {
   }
 }
 
+// The same, with each morning written out in full.
+pub fn expect_whole_game(take village: Game, transcript: Str) {
+  for turn in transcript.trim_prefix("> ").split_text("\n> ") {
+    (line, some(expected)) = turn.cut('\n') else panic("each line has a response")
+    expect village.respond(command.parse(line)).join("\n") == expected
+  }
+}
+
 test "the ordinary game has no advice, no forbidden words and no purse" {
   transcript = """
     > to the house opposite the black terrier
