@@ -24,6 +24,7 @@ None.
 9. My purse is always 6p for each day so far, less the postage and advice that I've been told of.
 10. `book` shows, and `reply` uses, the very signature that was printed on that person's latest
     letter.
+11. An address with "one" fits just the people that it fits when it's written out in full.
 
 ## Other rules that a player would notice
 - The street has twelve houses in two facing rows, sixteen residents and eight dogs. People never
@@ -57,6 +58,8 @@ None.
 - After "and", "not" and "without" carry over, so "without a pug and a red door" has neither. "No"
   doesn't, so "with no pug and a red door" has a red door.
 - "Who is a baker" needs a comma before it, and is refused without one, even after "and".
+- He treats "one" as the word that it stands for. So he may ask "Which dog?" of "a white one", but
+  not if the address also says "dog". "No one" and "the baker's one" lose him.
 - Parentheses group part of an address.
 - Square brackets are dropped from a message, since in a letter they mark a villager's description.
 - While the postman is asking, a line that isn't a command is taken as an answer, and a new letter

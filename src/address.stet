@@ -108,7 +108,10 @@ fn Reader.address(edit self) -> Description {
 // A letter to a house or a door is for whoever lives there.
 fn Reader.recipient(self, reading: Reading) -> Description {
   if reading.is_person() { return reading.description }
-  if not reading.is_building() { fail Complaint.cannot_read(@words[reading.noun_at]) }
+  if not reading.is_building() {
+    fail Complaint.cannot_read(vocabulary.word_meant(@words, reading.noun_at))
+  }
+
   :both(:quality(:kind(:person)), :placed(:at, reading.description))
 }
 
@@ -151,7 +154,8 @@ fn Reader.head(edit self, take owner: Description?) -> Head {
   }
 
   noun_at = @at
-  noun = vocabulary.noun(@peek()) else fail @complaint()
+  if noun_at == @words.size { fail @complaint() }
+  noun = vocabulary.noun(vocabulary.word_meant(@words, noun_at)) else fail @complaint()
   relation = vocabulary.relative(@peek())
   @at += 1
 

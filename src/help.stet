@@ -72,4 +72,9 @@ pub const words = """
     the widow opposite the house with the loudest terrier
     the house with a red door and a pug
     the baker past the spaniel's owner, with a blue door
+
+  'One' goes by the describing words just before it. With a door color, it means
+  'house'. Otherwise, with a coat, 'loudest' or 'quietest', it means 'dog'.
+  Otherwise it means 'person'. It needs 'the', 'a', 'an' or a describing word,
+  except in 'one door past' and 'one door before'.
   """

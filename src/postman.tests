@@ -12,6 +12,11 @@ test "when nobody fits, he says which part let him down" {
   expect excuse("the widow, with the pug") == "Nobody fits all of that at once, not today."
 }
 
+test "he quotes the words that were typed" {
+  expect excuse("the man with the spotted one")
+    == "Nobody fits. I've looked, and I can't find 'the spotted one' today."
+}
+
 test "he doesn't blame something that the address denies" {
   for denial in [
     "without a poodle",

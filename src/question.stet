@@ -150,9 +150,10 @@ fn about_the_words(text: Str) -> List<Question> {
   claim every question in result { question.subject is :word(_) }
 
   words = address.split_words(text)
+  meant = List.filled_by(words.size, at => vocabulary.word_meant(words, at))
   var asked = List<Question>()
-  for at, word in words {
-    if words.count(other => other == word) > 1 { continue }
+  for at, word in meant {
+    if meant.count(other => other == word) > 1 { continue }
     choices = ways_to_sharpen(words, at) else continue
     asked.push(Question { subject: :word(word), choices })
   }
@@ -162,7 +163,7 @@ fn about_the_words(text: Str) -> List<Question> {
 
 // It's none if the word can't be made more exact, or if the envelope is too full for that.
 fn ways_to_sharpen(words: [Text], at: Size) -> List<Choice>? {
-  word = words[at]
+  word = vocabulary.word_meant(words, at)
   sharper: List<(Text, Text)> = match vocabulary.noun(word) {
     some(:breed(_)) => Coat.all.map(coat => ("{coat.name}", "{coat.name} {word}"))
     some(:kind(:dog)) => Breed.all.map(breed => ("{breed.name}", "{breed.name}"))

@@ -31,6 +31,14 @@ test "he doesn't query a word that's used twice" {
   expect asked("the house with a dog, not past a pug")[0].starts_with("Which dog")
 }
 
+test "he queries one as the dog that it stands for, and leaves the other words as they were" {
+  which = first_question("the one with a white one")
+  expect which.text() == "Which dog: terrier or collie?"
+  expect which.choice_named("collie")?.address.text == "the one with a white collie"
+  expect not asked("the house with a dog, not past a brown one")
+    .any(text => text.starts_with("Which dog"))
+}
+
 test "he asks a usual question only if all of its answers fit on the envelope" {
   // These have 195 words and 196. "On the west side" takes five more, with its comma.
   nearly_full = "widow" + " opposite the door".repeat(64) + ", widow"

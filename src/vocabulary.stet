@@ -12,8 +12,7 @@ pub fn noun(word: Str) -> Quality? {
   if Breed.from_name(word) is some(breed) { return :breed(breed) }
   if relative(word) is not none { return :kind(:person) }
   match word {
-    "person" | "resident" | "villager" | "one" | "whoever" | "someone" | "somebody" =>
-      :kind(:person)
+    "person" | "resident" | "villager" | "whoever" | "someone" | "somebody" => :kind(:person)
     "man" | "gentleman" => :sex(:man)
     "woman" | "lady" => :sex(:woman)
     "dog" => :kind(:dog)
@@ -43,6 +42,25 @@ pub fn adjective(word: Str) -> Quality? {
 
 pub fn rank(word: Str) -> Rank? {
   if word == "eldest" { :oldest } else { Rank.from_name(word) }
+}
+
+// Returns the word at this position, or the noun that it stands for if it's "one". With neither an
+// article nor a describing word just before it, "one" stays as it is, and isn't a noun.
+pub fn word_meant(words: [Text], at: Size) -> Str {
+  if words[at] != "one" { return words[at] }
+
+  var from = at
+  while from > 0 and is_describing(words[from - 1]) { from -= 1 }
+  describing = words[from..at]
+  if describing.any(word => adjective(word) is some(:paint(_))) { return "house" }
+  if describing.any(word => describes_a_dog(word)) { return "dog" }
+  if from < at or (at > 0 and is_article(words[at - 1])) { "person" } else { "one" }
+}
+
+fn is_describing(word: Str) -> Bool { adjective(word) is not none or rank(word) is not none }
+
+fn describes_a_dog(word: Str) -> Bool {
+  adjective(word) is some(:coat(_)) or rank(word) is some(:loudest | :quietest)
 }
 
 // What follows a noun, to say where it is. All but a side lead on to another noun.

@@ -36,7 +36,7 @@ test "no link is left out of the two tests above" {
 }
 
 test "each noun, adjective and rank" {
-  for word in ["person", "resident", "villager", "one", "whoever", "someone", "somebody"] {
+  for word in ["person", "resident", "villager", "whoever", "someone", "somebody"] {
     expect who("{word} before the spaniel") == "agnes ned"
   }
 
@@ -51,6 +51,23 @@ test "each noun, adjective and rank" {
   expect who("the owner of a white dog") == "ravi june"
   expect who("the person by the church") == "agnes ned cora"
   expect who("the person by the pond") == "hester tobias"
+}
+
+test "one goes by the describing words just before it" {
+  expect who("{each("the", "a")} one before the spaniel") == "agnes ned"
+  expect who("oldest one") == "ida"
+  expect who("the green one") == "ravi edith"
+  expect who("the one with the red door and a black one") == "agnes ned wilf"
+  expect who("the quietest one's owner") == "wilf"
+  expect who("the gardener's red one") == "wilf"
+  expect who("the {each("brown green", "green loudest")} one") == ""
+  expect address.read("the {each("brown", "loudest freckled")} one") fails :cannot_read("dog")
+}
+
+test "with neither an article nor a describing word, he's lost at one" {
+  text =
+    each("one before the spaniel", "the man opposite one", "the baker's one", "a man with no one")
+  expect address.read(text) fails :lost_at("one")
 }
 
 test "a filler changes nothing" {
