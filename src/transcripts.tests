@@ -450,3 +450,99 @@ test "'one' as a house, a dog, a person, nothing and a count of doors" {
 
   expect_whole_game(Game(1), transcript)
 }
+
+test "directions after the church or the pond describe the recipient" {
+  transcript = """
+    > to the widow before the pond without a dog
+    Postman: "Nobody fits. I can find 'the pond', but not 'the widow before the
+    pond without a dog'."
+    > to the man past the church on the east side
+    Postman: "Exactly one person fits. Delivered."
+    > to the woman before the pond without a dog
+    Postman: "One, and only one. Delivered."
+    > to the widow before the pond with a poodle
+    Postman: "Can't be anybody else, not today. Delivered."
+    > sleep
+    === Day 2 ===
+
+      .--- written on the evening of day 1
+      | I don't know how you found me, but I have my theories.
+      |
+      | I've knotted the washing line again, and now nobody can get the sheets
+      | off. Don't lend string to
+      | [the doctor past the house with the quietest pug]. I'll say no more.
+      |
+      | I enclose the ladder that belongs to [the man past the loudest pug]. I
+      | borrowed it for ten minutes, six years ago. Would you send it on?
+      |
+      | Burn this, Osbert Wick
+      | [the sailor before the doctor before the black poodle]
+      '---
+
+      .--- written on the evening of day 1
+      | You seem to know a great deal about where I live.
+      |
+      | Today's loaves came out looking like the bishop. They sold by nine. You
+      | might try [the beekeeper before the black terrier], who hasn't had a
+      | letter since the flood.
+      |
+      | I enclose the umbrella that belongs to
+      | [the gardener opposite the loudest terrier]. I only took it because it was
+      | raining. Would you send it on?
+      |
+      | Burn this, June Okafor
+      | [the baker opposite the house with the white poodle]
+      '---
+
+      .--- written on the evening of day 1
+      | Dear stranger, your letter fell upon my mat like the first leaf of autumn.
+      |
+      | I've been in black for so long that I've lost the cat in the wardrobe.
+      | Don't lend string to [the beekeeper past a red door]. I'll say no more.
+      |
+      | Ever your devoted servant, Hester Vane
+      | [the woman with the quietest poodle]
+      '---
+
+    Postman: "News from last night. The white poodle has left
+    [the widow with the purple door] and moved in with
+    [the fiddler before the spaniel]. Both parties say that it's for the best. And
+    [the doctor with the quietest terrier] has painted the door purple. It was
+    blue."
+
+    Parcels sent home: 0 of 7.
+      The ladder is for [the man past the loudest pug], as of day 1.
+      The umbrella is for [the gardener opposite the loudest terrier], as of day
+      1.
+    """
+
+  expect_whole_game(Game(1), transcript)
+}
+
+fn second_hard_day() -> Game {
+  var village = Game(1, is_hard: true)
+  for line in ["to the house opposite the black terrier", "to the oldest person", "sleep"] {
+    _ = village.respond(command.parse(line))
+  }
+
+  village
+}
+
+test "a parcel is priced as typed, with no penny for the 'and' that he supplies" {
+  transcript = """
+    > send ladder to the house with the brown terrier, not the blue one
+    Postman: "Nobody fits all of that at once, not today."
+    > send ladder to the woman past the church on the west side
+    Postman: "Exactly one person fits. Delivered."
+    Postage: 6p. Purse: 6p.
+    > send umbrella to the man opposite a green one, on the west side, not past the church
+    Postman: "One, and only one. Delivered."
+    Postage: 10p. Purse: -4p.
+    > parcels
+    Parcels sent home: 0 of 7. Purse: -4p.
+      The ladder is for [the gardener opposite the black pug], as of day 1.
+      The umbrella is for [the beekeeper with the purple door], as of day 1.
+    """
+
+  expect_whole_game(second_hard_day(), transcript)
+}
