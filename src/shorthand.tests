@@ -8,7 +8,7 @@ import ./sample
 import ./street { Street, pick }
 
 // A few words of an address.
-data Piece { short: Text, full: Text }
+data Piece { short: Text, full: Text, is_direction: Bool = false }
 
 fn plain(words: Str) -> Piece { Piece { short: words, full: words } }
 
@@ -33,10 +33,11 @@ fn draw_one(edit rng: random.Rng) -> Piece {
 }
 
 fn draw_phrase(edit rng: random.Rng, depth: Int) -> List<Piece> {
-  var pieces: List<Piece> = match rng.below(8) {
+  var pieces: List<Piece> = match rng.below(12) {
     0..=2 => [plain(any_of(edit rng, "the|a|an||the red door's")), draw_one(edit rng)]
     3 => [plain(any_of(edit rng, "the|a")), Piece { short: "one", full: "person" }]
     4 if depth > 0 => [plain("the neighbor of")] + draw_phrase(edit rng, depth - 1)
+    5..=8 if depth < 2 or rng.chance(0.1) => [plain(any_of(edit rng, "the church|the pond"))]
     else => [plain(any_of(edit rng, "the person|the man|the house|a red door|a dog|a pug's owner"))]
   }
 
@@ -50,15 +51,25 @@ fn draw_links(edit rng: random.Rng, depth: Int, count: Int) -> List<Piece> {
   var pieces = List<Piece>()
   for at in 0..count {
     if at > 0 { pieces.push(plain(any_of(edit rng, "and|,|"))) }
-    if rng.chance(0.2) { pieces.push(plain("who lives")) }
-    if rng.chance(0.15) {
-      pieces.push(plain(any_of(edit rng, "on the west side|not on the east side")))
-    } else {
-      pieces += [plain(any_of(edit rng, links))] + draw_phrase(edit rng, depth - 1)
-    }
+    is_side = rng.chance(0.15)
+    link = any_of(edit rng, if is_side { "on the west side|not on the east side" } else { links })
+    filler = if rng.chance(0.2) { "who lives " } else { "" }
+    pieces.push(Piece { ..plain("{filler}{link}"), is_direction: true })
+    if not is_side { pieces += draw_phrase(edit rng, depth - 1) }
   }
 
   pieces
+}
+
+// In full, there's an "and" between a landmark and any directions that follow it.
+fn in_full(pieces: [Piece]) -> Text {
+  var text = ""
+  for piece in pieces {
+    if piece.is_direction and text.words().last() is some("church" | "pond") { text.add(" and") }
+    text.add(" {piece.full}")
+  }
+
+  text
 }
 
 // Each of his questions, with the people whom each answer leaves.
@@ -72,7 +83,13 @@ fn asked(today: Street, envelope: Address) -> List<(Text, List<List<street.Perso
 fn expect_alike(today: Street, short: Str, full: Str) {
   meant = address.read(full) catch problem {
     _ = address.read(short) catch own {
-      expect own == problem
+      if problem is :lost_at("and") {
+        // He can't quote an "and" that wasn't typed.
+        expect own is :lost_at(word) and short.words().has(word)
+      } else {
+        expect own == problem
+      }
+
       return
     }
 
@@ -91,9 +108,9 @@ fn expect_alike(today: Street, short: Str, full: Str) {
 test "an address means what it does when it's written out in full" (seed: u32) {
   var rng = random.new(seed)
   today = sample.generated(seed)
-  for _ in 0..20 {
+  for _ in 0..40 {
     pieces = draw_phrase(edit rng, 2)
     short = pieces.map(piece => piece.short).join(" ")
-    expect_alike(today, short, pieces.map(piece => piece.full).join(" "))
+    expect_alike(today, short, in_full(pieces))
   }
 }
