@@ -24,7 +24,8 @@ None.
 9. My purse is always 6p for each day so far, less the postage and advice that I've been told of.
 10. `book` shows, and `reply` uses, the very signature that was printed on that person's latest
     letter.
-11. An address with "one" fits just the people that it fits when it's written out in full.
+11. An address with "one", or with directions after the church or the pond, fits just the people that
+    it fits when it's written out in full. He quotes and prices my words as I typed them.
 
 ## Other rules that a player would notice
 - The street has twelve houses in two facing rows, sixteen residents and eight dogs. People never
@@ -60,6 +61,8 @@ None.
 - "Who is a baker" needs a comma before it, and is refused without one, even after "and".
 - He treats "one" as the word that it stands for. So he may ask "Which dog?" of "a white one", but
   not if the address also says "dog". "No one" and "the baker's one" lose him.
+- The "and" that he supplies after the church or the pond counts toward the 200 words. Where it would
+  lose him, as in "the neighbor of the pond without a dog", he's lost at the next word that I typed.
 - Parentheses group part of an address.
 - Square brackets are dropped from a message, since in a letter they mark a villager's description.
 - While the postman is asking, a line that isn't a command is taken as an answer, and a new letter

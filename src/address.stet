@@ -6,7 +6,8 @@
 //   links   = { ["and"] ["not"] link [["no"] phrase] | "and" ["no"] phrase }
 //
 // A link describes the noun just before it. After "and", it describes the same noun as the last
-// link did. After a comma, it describes the recipient.
+// link did. After a comma, it describes the recipient. The church and the pond take no links, so
+// one that comes straight after either is read as if "and" came first.
 import ./description { Description, Quality, Rank }
 import ./vocabulary { Link }
 
@@ -30,7 +31,7 @@ pub type Complaint =
 pub fn read(text: Str) -> Address {
   words = split_words(text)
   if words.is_empty() { fail Complaint.blank }
-  if words.size > max_words { fail Complaint.too_long }
+  if is_too_long(words) { fail Complaint.too_long }
 
   var reader = Reader { words }
   description = reader.address()
@@ -44,6 +45,29 @@ pub fn split_words(text: Str) -> List<Text> {
   for mark in [",", "(", ")"] { spaced = spaced.replace(mark, " {mark} ") }
   for mark in ["[", "]", "\"", "“", "”", ".", "!", "?", "-"] { spaced = spaced.replace(mark, " ") }
   spaced.words().map(word => "{word}")
+}
+
+// An "and" that he supplies counts like one that was typed.
+pub fn is_too_long(words: [Text]) -> Bool {
+  var size = words.size
+  for at in 0..words.size {
+    if implies_and(words, at) { size += 1 }
+  }
+
+  size > max_words
+}
+
+// Says whether directions begin at this position, straight after the church or the pond.
+fn implies_and(words: [Text], at: Size) -> Bool {
+  if at == 0 or not vocabulary.is_landmark(words[at - 1]) { return false }
+  rest = words[at..]
+  from = rest.find_where(word => not vocabulary.is_filler(word)) else return false
+  begins_with_link(rest[from..])
+}
+
+fn begins_with_link(words: [Text]) -> Bool {
+  from = if words.first() == "not" { 1 } else { 0 }
+  vocabulary.leading_link(words[from..]) is not none
 }
 
 fn join_words(words: [Text]) -> Text {
@@ -171,10 +195,7 @@ fn Reader.head(edit self, take owner: Description?) -> Head {
   Head { reading: Reading { description, noun, noun_at }, ranks }
 }
 
-fn Reader.is_at_link(self) -> Bool {
-  from = if @peek() == "not" { @at + 1 } else { @at }
-  vocabulary.leading_link(@words[from..]) is not none
-}
+fn Reader.is_at_link(self) -> Bool { begins_with_link(@words[@at..]) }
 
 // Reads what a link leads to. For a household, a person stands for their house, because "the red
 // house, with a baker" is for the baker too, who isn't with a baker.
@@ -186,6 +207,9 @@ fn Reader.anchor(edit self, is_household: Bool) -> Description {
 
 // Adds the links that come next to a description.
 fn Reader.links(edit self, take subject: Description, is_household: Bool = false) -> Description {
+  // A noun's first link can't follow "and", so these are left to a noun that already has a link.
+  if implies_and(@words, @at) { return subject }
+
   var goals = List<Description>(), last: (Link, Bool)? = none
   loop {
     start = @at

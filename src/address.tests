@@ -27,6 +27,28 @@ test "a link describes the last noun, unless there's an and, a comma or parenthe
   expect who("the widow opposite the house with a red door and a pug") == "ida"
 }
 
+test "directions after the church or the pond are read as if and came first" {
+  expect who("the widow past the church without a dog") == "cora"
+  expect who("the widow past the church who has a dog") == "agnes"
+  expect who("the man opposite the woman before the pond on the west side") == "tobias"
+  expect who("the man opposite the neighbor of the pond on the east side") == "tobias"
+  expect who("the widow nearest the pond with a dog") == "agnes"
+  expect who("the house, past the church with a sailor") == "agnes ned"
+  expect who("the pond's neighbor on the west side") == "hester"
+}
+
+test "if that and would lose him, he's lost at the word that was typed" {
+  expect read("the neighbor of the pond without a dog") fails :lost_at("without")
+  expect read("the widow past (the church who has a dog)") fails :lost_at("who")
+  expect read("the pond without a dog") fails :cannot_read("pond")
+}
+
+test "that and counts toward the longest address" {
+  long = "widow" + " past the church".repeat(50)
+  expect who(long) == "agnes cora"
+  expect read("the {long}") fails :too_long
+}
+
 test "a rank is taken after its links, and before a comma" {
   expect who("the oldest widow with a dog") == "agnes"
   expect who("the oldest widow, with a dog") == ""
@@ -120,6 +142,7 @@ test "the longest address is read, and a longer one isn't" {
 const pieces: List<Text> = [
   "the", "widow", "house", "terrier", "neighbor", "of", "'s", "loudest", "red", "opposite", "with",
   "not", "and", ",", "(", ")", "nearest", "on the west side", "who", "without", "é",
+  "one", "pond",
 ]
 
 test "any jumble is refused, or reads the same once it's tidied" (jumble: List<u8>) {

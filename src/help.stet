@@ -73,6 +73,10 @@ pub const words = """
     the house with a red door and a pug
     the baker past the spaniel's owner, with a blue door
 
+  The church and the pond take no directions of their own. Any that come
+  straight after either are read as if 'and' came first, so it's the widow who
+  has no dog in 'the widow before the pond without a dog'.
+
   'One' goes by the describing words just before it. With a door color, it means
   'house'. Otherwise, with a coat, 'loudest' or 'quietest', it means 'dog'.
   Otherwise it means 'person'. It needs 'the', 'a', 'an' or a describing word,

@@ -136,7 +136,7 @@ fn propose(today: Street, envelope: Address) -> List<Question> {
 }
 
 fn Question.fits_on_the_envelope(self) -> Bool {
-  @choices.all(choice => address.split_words(choice.address.text).size <= address.max_words)
+  @choices.all(choice => not address.is_too_long(address.split_words(choice.address.text)))
 }
 
 // Leaves out the answers that fit nobody.

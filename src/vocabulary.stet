@@ -24,6 +24,8 @@ pub fn noun(word: Str) -> Quality? {
   }
 }
 
+pub fn is_landmark(word: Str) -> Bool { noun(word) is some(:kind(:church | :pond)) }
+
 // A noun such as "neighbor" has to say whose, and this is where that puts it.
 pub fn relative(word: Str) -> Relation? {
   match word {
