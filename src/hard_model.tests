@@ -12,6 +12,7 @@ type Move =
   | dunno
   | never_mind
   | advice(parcel: u8, is_followed: Bool)
+  | follow(parcel: u8)
   | sleep
 
 // Each has its price, counted by hand.
@@ -59,7 +60,8 @@ type Player {
   in_hand: List<Parcel> = [],
   posted: Posted? = none,  // The parcel that he's asking about.
   choices: List<Text> = [],
-  going_home: Int = 0,  // How many parcels have gone to the address that he advised.
+  advice: Map<Text, Text> = Map(),  // The address that was bought today for each item.
+  going_home: Int = 0,              // How many parcels have gone to the address that he advised.
 }
 
 // Types a line in both games. They differ only in the postage after a parcel's receipt.
@@ -84,7 +86,7 @@ fn Player.type_line(edit self, line: Str) {
 
 fn Player.send(edit self, parcel: Parcel, typed: Str, price: Int) {
   line = "send {parcel.item} to {typed}"
-  refusal: Text = if @purse <= 0 {
+  refusal: Text = if @purse <= 0 and not @advice.has(parcel.item) {
     "Your purse is empty, and I don't give credit."
   } else if forbidden_word(typed, parcel.shown) is some(word) {
     "Not '{word}', not on this parcel. Use your own words."
@@ -109,8 +111,12 @@ fn Player.ask_advice(edit self, parcel: Parcel, is_followed: Bool) {
   @purse -= 5
   advised = sample.mentions(said)[0]
   expect said == "Postman: \"Try [{advised}].\" Advice: 5p. Purse: {@purse}p."
-  if not is_followed { return }
+  @advice[parcel.item] = advised
+  if is_followed { @follow_advice(parcel) }
+}
 
+fn Player.follow_advice(edit self, parcel: Parcel) {
+  advised = @advice.get(parcel.item) else return
   @send(parcel, advised, plain_price(advised))
   expect not @in_hand.has(parcel)
   @going_home += 1
@@ -118,6 +124,7 @@ fn Player.ask_advice(edit self, parcel: Parcel, is_followed: Bool) {
 
 fn Player.sleep(edit self) {
   @purse += 6
+  @advice.clear()
   morning = enter(edit @hard, "sleep")
   expected = enter(edit @ordinary, "sleep").replace(" of 7.", " of 7. Purse: {@purse}p.")
   expect morning.cut_text("  You spent").0 == expected
@@ -156,14 +163,37 @@ fn Player.play(edit self, move: Move) {
     :dunno => @type_line("dunno")
     :never_mind => @type_line("never mind")
     :advice(which, is_followed) => @ask_advice(nth(@in_hand, which) else return, is_followed)
+    :follow(which) => @follow_advice(nth(@in_hand, which) else return)
     :sleep => @sleep()
   }
 }
 
-test "the hard game is the ordinary one with its rules added" (seed: u32, moves: List<Move>) {
+// It's day 2, and the player holds two parcels.
+fn Player.new(seed: u32) -> Player {
   var player = Player { hard: Game(seed, is_hard: true), ordinary: Game(seed) }
   for line in ["to the oldest person", "to the youngest person"] { player.type_line(line) }
   player.sleep()
+  player
+}
+
+test "the hard game is the ordinary one with its rules added" (seed: u32, moves: List<Move>) {
+  var player = Player(seed)
   for move in moves { player.play(move) }
+  player.sleep()
+}
+
+test "advice gets its parcel home, whatever else is done first that day" (
+  seed: u32,
+  which: u8,
+  moves: List<Move>,
+) {
+  var player = Player(seed)
+  parcel = nth(player.in_hand, which) else panic("there are two")
+  player.ask_advice(parcel, is_followed: false)
+  for move in moves {
+    if move is not :sleep { player.play(move) }
+  }
+
+  if player.in_hand.has(parcel) { player.follow_advice(parcel) }
   player.sleep()
 }
