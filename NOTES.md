@@ -20,7 +20,8 @@ None.
 7. In the hard game, no parcel is delivered if the address that I typed has a word that's forbidden
    for it.
 8. I'm never stuck. On any day, for any parcel that I hold, advice that I pay for gives an address
-   that he'll take, and that reaches its owner without a question.
+   that he'll take, and that reaches its owner without a question. That holds at any time that day
+   while the parcel is still in my hands, whatever I've spent since.
 9. My purse is always 6p for each day so far, less the postage and advice that I've been told of.
 10. `book` shows, and `reply` uses, the very signature that was printed on that person's latest
     letter.
@@ -86,7 +87,9 @@ None.
   "'s", punctuation and the message are free, and so are letters and replies. A hyphen parts two
   words, so "next-door" costs 2p.
 - Postage is paid on delivery, to the right door or the wrong one, and may take the purse below zero.
-  Sending a parcel again starts a new price. At zero or below, he takes no new parcel.
+  Sending a parcel again starts a new price. At zero or below, he takes no new parcel, unless I've
+  paid for advice on that very parcel since I last slept. Then my purse doesn't stop it, whatever
+  address I use, but forbidden words and postage still apply.
 - `send` refuses a parcel that isn't held or was delivered today, then an address that he can't
   read, then an empty purse, and then a forbidden word. Each takes back a waiting letter. He only
   looks for the recipient after those, so the purse and the words come before "Nobody fits".

@@ -25,11 +25,13 @@ pub type Game {
   is_hard: Bool,
   past: List<Street> = [],  // The street on each earlier day, from day 1.
   book: Book = Book(),
-  spent: Int = 0,  // In pence, and only in the hard game.
+  spent: Int = 0,              // In pence, and only in the hard game.
+  advised: Set<Item> = Set(),  // The parcels on which advice has been paid for today.
 }
 
 pub fn Game.new(seed: u32, is_hard: Bool = false) -> Game {
   claim result.is_hard == is_hard and result.keeps_to_own_words() and result.balance() == 6
+  claim result.advised.is_empty()
 
   var rng = random.new(seed)
   first_day = street.generate(edit rng)
@@ -162,6 +164,28 @@ pub fn Game.respond(edit self, request: Command) -> List<Text> {
       or (@is_hard and request is :advice(_, _) and @tells_of("Advice", 5, old self, result))
   }
 
+  // A parcel counts as advised from when advice on it is paid for until the player sleeps.
+  claim every item: Item {
+    @advised.has(item) == match request {
+      :sleep => false
+      :advice(name, _) if @is_hard and name == item.name and @spent != old @spent => true
+      else => (old @advised).has(item)
+    }
+  }
+
+  // For all that time, an address like those that he advises gets it to its owner, whatever is in
+  // the purse.
+  claim every errand in old @chores.held {
+    if request is :send(name, directions, _)
+        and name == errand.item.name
+        and (old @advised).has(errand.item)
+        and (every delivery in old @round.deliveries { delivery.letter.parcel != errand.item })
+        and own_words.is_allowed(directions, errand.address)
+        and picks_out(old @round.today, directions, errand.owner) {
+      @has_sent_home(errand)
+    }
+  }
+
   // Of all that the replies and the nights depend on, the day changes only its deliveries.
   claim if request is not :sleep { identical(@rng, old @rng) and identical(@book, old @book) }
 
@@ -226,6 +250,7 @@ fn Game.sleep(edit self) -> List<Text> {
   change = night.choose(yesterday, edit @rng, next => @book.is_misled_by(yesterday, next))
   @past.push(yesterday)
   @round = Round(change.applied_to(yesterday))
+  @advised.clear()
 
   lines += ["=== Day {@day()} ===", ""]
   for each in replies { lines += each.lines() + [""] }
@@ -379,7 +404,7 @@ fn Game.ask(self, preamble: Str) -> List<Text> {
 }
 
 spec fn Game.is_sure_to_reach(self, errand: Errand, directions: Str) -> Bool {
-  @balance() > 0
+  (@balance() > 0 or @advised.has(errand.item))
     and own_words.is_allowed(directions, errand.address)
     and picks_out(@round.today, directions, errand.owner)
 }
@@ -391,7 +416,8 @@ spec fn Game.has_sent_home(self, errand: Errand) -> Bool {
 }
 
 fn Game.send(edit self, item_name: Str, directions: Str, message: Str) -> List<Text> {
-  // With a penny in the purse, an address like those that he advises goes straight to the owner.
+  // With a penny in the purse, or advice on this parcel, an address like those that he advises goes
+  // straight to the owner.
   claim every errand in old @chores.held {
     if errand.item.name == item_name
         and (every delivery in old @round.deliveries { delivery.letter.parcel != errand.item })
@@ -405,12 +431,15 @@ fn Game.send(edit self, item_name: Str, directions: Str, message: Str) -> List<T
   @write(directions, message, parcel: item)
 }
 
-// He refuses to take the last penny, so that the parcel can still be sent.
 fn Game.advise(edit self, item_name: Str) -> List<Text> {
-  // Advice changes only the purse, so an open question stays open.
-  claim identical(self, Game { ..old self, spent: @spent })
+  // Advice changes only the purse and which parcels are advised, so an open question stays open.
+  claim identical(self, Game { ..old self, spent: @spent, advised: @advised })
+  claim every item: Item {
+    @advised.has(item)
+      == ((old @advised).has(item) or (item.name == item_name and @spent != old @spent))
+  }
 
-  // If it's paid for, there's a penny left to send the parcel.
+  // He never takes the last penny.
   claim @spent == old @spent or (@tells_of("Advice", 5, old self, result) and @balance() > 0)
 
   item = @parcel_in_hand(item_name) catch refusal { return refusal.lines }
@@ -418,6 +447,7 @@ fn Game.advise(edit self, item_name: Str) -> List<Text> {
     return postman.says("Advice is {purse.advice_price}p, and you'd have nothing left for postage.")
   }
 
+  @advised.add(item)
   postman.says("Try [{advice.suggest(@round.today, @chores.errand_for(item))}].")
     + [@charge("Advice", purse.advice_price)]
 }
@@ -426,6 +456,10 @@ type Refusal { lines: List<Text> }
 
 // Finds a parcel that the player holds, and that hasn't been delivered today.
 fn Game.parcel_in_hand(self, item_name: Str) -> Item {
+  claim if succeeds {
+    every item: Item { (item.name == item_name) == (item == result) }
+  }
+
   claim every errand in @chores.held {
     if errand.item.name == item_name
         and every delivery in @round.deliveries { delivery.letter.parcel != errand.item } {
@@ -489,11 +523,16 @@ fn Game.write(edit self, directions: Str, message: Str, parcel: Item? = none) ->
 fn Game.objection(self, item: Item, directions: Str) -> Text? {
   claim every errand in @chores.held {
     if errand.item == item {
-      (result is none) == (@balance() > 0 and own_words.is_allowed(directions, errand.address))
+      (result is none)
+        == ((@balance() > 0 or @advised.has(item))
+          and own_words.is_allowed(directions, errand.address))
     }
   }
 
-  if @balance() <= 0 { return "Your purse is empty, and I don't give credit." }
+  if @balance() <= 0 and not @advised.has(item) {
+    return "Your purse is empty, and I don't give credit."
+  }
+
   word = try own_words.first_forbidden(directions, @chores.errand_for(item).address)
   "Not '{word}', not on this parcel. Use your own words."
 }

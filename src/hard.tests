@@ -157,6 +157,31 @@ test "6p is enough for advice, and the penny that's left sends the parcel" {
   expect enter(edit village, "sleep").contains("My umbrella!")
 }
 
+// The umbrella's advice is paid for, and the ladder has left the purse at -15p.
+fn advised_and_in_debt() -> Game {
+  var village = second_day()
+  _ = enter(edit village, "advice umbrella")
+  expect enter(edit village, "send ladder to the oldest person" + ", a person".repeat(20))
+    .ends_with("Purse: -15p.")
+  village
+}
+
+test "after advice, a parcel goes to any address, after any number of tries" {
+  var village = advised_and_in_debt()
+  expect enter(edit village, "advice umbrella").contains("nothing left for postage")
+  expect enter(edit village, "send umbrella to the woman with a collie").contains("Nobody fits")
+  expect enter(edit village, "send umbrella to the person").contains("16 people")
+  expect enter(edit village, "send umbrella to the oldest person")
+    .ends_with("Postage: 2p. Purse: -17p.")
+}
+
+test "yesterday's advice, and advice that he refused, don't make up for an empty purse" {
+  var village = advised_and_in_debt()
+  _ = enter(edit village, "sleep")
+  expect enter(edit village, "advice umbrella").contains("nothing left for postage")
+  expect enter(edit village, "send umbrella to the oldest person").contains("purse is empty")
+}
+
 test "given or refused, advice leaves a question open, and its price as it was" {
   var village = second_day()
   _ = enter(edit village, "send umbrella to the house past the white pug")

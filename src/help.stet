@@ -47,7 +47,8 @@ pub const hard_rules = """
   Purse    It starts at 6p, and gains 6p every night. Postage may take it below
            zero, but at zero or below he takes no new parcel.
   Advice   'advice ITEM' costs 5p, and gives an allowed address that fits the
-           owner alone today. Your purse has to hold more than 5p.
+           owner alone today. Your purse has to hold more than 5p. Until you
+           sleep, he then takes that parcel even if your purse is empty.
   Rating   Spend up to 28p in all to end as Postmaster, or up to 45p as Sorter.
            Any more, and you're a Valued Customer.
   """
