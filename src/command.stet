@@ -29,9 +29,16 @@ pub spec fn Command.message(self) -> Str {
   }
 }
 
+// The line may be printed back, where square brackets are kept for the villagers' descriptions.
+fn printable(line: Str) -> Text {
+  printf.replace_control_chars(line.replace("\t", " ")).replace("[", "").replace("]", "")
+}
+
 pub fn parse(line: Str) -> Command {
-  // The line may be printed back, where square brackets are kept for the villagers' descriptions.
-  safe = printf.replace_control_chars(line.replace("\t", " ")).replace("[", "").replace("]", "")
+  // A night can't be undone, so only the word that `help` gives for it brings one.
+  claim (result is :sleep) == (address.split_words(printable(line).cut(':').0) == ["sleep"])
+
+  safe = printable(line)
   (before_colon, after_colon) = safe.cut(':')
   message = (after_colon else "").trim()
   words = address.split_words(before_colon)
