@@ -27,6 +27,7 @@ None.
     letter.
 11. An address with "one", or with directions after the church or the pond, fits just the people that
     it fits when it's written out in full. He quotes and prices my words as I typed them.
+12. Nothing but `sleep` ends the day.
 
 ## Other rules that a player would notice
 - The street has twelve houses in two facing rows, sixteen residents and eight dogs. People never

@@ -46,7 +46,7 @@ pub fn parse(line: Str) -> Command {
     [] if message.is_empty() => :nothing
     ["look" | "map" | "l"] => :look
     ["look" | "map" | "l", day] | ["look", "day", day] => :look_back(day)
-    ["sleep" | "wait" | "z"] => :sleep
+    ["sleep"] => :sleep
     ["help"] => :help
     ["words"] => :words
     ["quit" | "exit"] => :quit
