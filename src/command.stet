@@ -80,6 +80,12 @@ test "a parcel" {
   expect parse("send hat to the widow") == :send("hat", "the widow", "")
 }
 
+test "'the' makes no difference to what's sent" (rest: Text) {
+  for thing in ["letter", "hat", "llama"] {
+    expect parse("send the {thing} to {rest}") == parse("send {thing} to {rest}")
+  }
+}
+
 test "advice" {
   for line in ["advice hat", "Advice the hat."] { expect parse(line) == :advice("hat", "") }
 }

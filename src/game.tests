@@ -150,6 +150,23 @@ test "the street changes overnight, and earlier days can be looked up" {
   }
 }
 
+test "look shows the very day that was typed, or else answers as it does for day 0" (far: Int) {
+  var game = sample_game()
+  for _ in 0..2 { _ = game.enter("sleep") }
+
+  no_such_day = game.enter("look 0")
+  for day in [far] + List.filled_by(9, i => i - 4) {
+    for line in ["look {day}", "Look day {day}.", "map [{day}]", "l \"{day}\"", "look {day}: -1"] {
+      said = game.enter(line)
+      if 1 <= day <= 3 {
+        expect said.cut(':').0.ends_with(" day {day}")
+      } else {
+        expect said == no_such_day
+      }
+    }
+  }
+}
+
 test "a question about yesterday's street can't be answered today" {
   var game = sample_game()
   _ = game.enter("to the house with the terrier")
