@@ -70,6 +70,9 @@ None.
 - While the postman is asking, a line that isn't a command is taken as an answer, and a new letter
   needs its "to". An answer with a message is refused. A new letter, or sleep, takes the old one
   back.
+- `send the letter to` posts a letter, as `send a letter to` does.
+- `look` answers a negative day as it does day 0. A hyphen is a minus sign only at the start of a
+  number, so `look day-1` and `look - 1` show day 1.
 - Someone who gets several letters in a day writes one reply, and quotes only the last message.
 - A letter whose address last reached someone else is still delivered, and the reply says so. That
   goes by the address with its answers, or if that's new, by the address before them. A signature

@@ -45,7 +45,7 @@ pub fn parse(line: Str) -> Command {
   match words.map(word => word[..]) {
     [] if message.is_empty() => :nothing
     ["look" | "map" | "l"] => :look
-    ["look" | "map" | "l", day] | ["look", "day", day] => :look_back(day)
+    ["look" | "map" | "l", day] | ["look", "day", day] => :look_back(with_sign(day, before_colon))
     ["sleep"] => :sleep
     ["help"] => :help
     ["words"] => :words
@@ -54,7 +54,7 @@ pub fn parse(line: Str) -> Command {
     ["parcels" | "i"] => :parcels
     ["send", "to", ..] => :write(words[2..].join(" "), message)
     ["send", "letter", "to", ..] => :write(words[3..].join(" "), message)
-    ["send", "a", "letter", "to", ..] => :write(words[4..].join(" "), message)
+    ["send", "a" | "the", "letter", "to", ..] => :write(words[4..].join(" "), message)
     ["send", "the", item, "to", ..] => :send(item, words[4..].join(" "), message)
     ["send", item, "to", ..] => :send(item, words[3..].join(" "), message)
     ["advice", item] | ["advice", "the", item] => :advice(item, message)
@@ -66,6 +66,14 @@ pub fn parse(line: Str) -> Command {
     ["never", "mind"] | ["nevermind" | "cancel" | "neither"] => :never_mind
     else => :other(words.join(" "), message)
   }
+}
+
+// Splitting a line into words drops its hyphens, so this puts back a number's minus sign. A hyphen
+// that joins the number to a word, as in "day-1", isn't one.
+fn with_sign(word: Str, typed: Str) -> Text {
+  if word.to_int() is none { return word }
+  lead = typed.cut_text(word).0.strip_suffix("-") else return word
+  if lead.bytes.last() is some(byte) and byte.is_letter() { word } else { "-{word}" }
 }
 
 test "a letter may begin in several ways, and may have a message" {
@@ -102,6 +110,12 @@ test "every way to post something keeps its message" {
   for start in ["reply", "reply to"] {
     expect parse("{start} Ida Crake: Tea?") == :reply("ida crake", "Tea?")
   }
+}
+
+test "a hyphen is a minus sign only at the start of a number" {
+  expect parse("look -1") == :look_back("-1")
+  expect parse(each("look day-1", "look - 1", "look 1-")) == :look_back("1")
+  expect parse("look -yesterday") == :look_back("yesterday")
 }
 
 test "other lines" {
