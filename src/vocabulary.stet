@@ -24,7 +24,7 @@ pub fn noun(word: Str) -> Quality? {
   }
 }
 
-pub fn is_landmark(word: Str) -> Bool { noun(word) is some(:kind(:church | :pond)) }
+pub fn is_landmark(word: Str) -> Bool { word is "church" | "pond" }
 
 // A noun such as "neighbor" has to say whose, and this is where that puts it.
 pub fn relative(word: Str) -> Relation? {
