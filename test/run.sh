@@ -13,6 +13,18 @@ repeat() { yes "$1" | head -n "$2" | tr -d '\n'; }
 } | "$PROGRAM" --seed 1 > out
 test "$(grep -c 'I count' out)" = 4
 
+# Full envelopes of "one" and of landmarks, one that the supplied "and"s overfill, and a huge day.
+{
+  echo "to the one$(repeat ' nearest a one' 65) nearest white one"
+  echo "to person$(repeat ' before the pond' 50)"
+  echo "to the person$(repeat ' before the pond' 50)"
+  echo "send the letter to $(repeat 'pond who is by ' 250000)"
+  echo "look -$(repeat '0' 1000000)1"
+} | "$PROGRAM" --seed 1 > out
+test "$(grep -c 'I count' out)" = 2
+test "$(grep -c 'I stop reading at 200 words' out)" = 2
+grep -q '^You can look back at any day' out
+
 # A huge address, a huge message, and bytes that aren't text.
 {
   echo "to $(repeat 'the ' 1000000)"
