@@ -25,8 +25,8 @@ None.
 9. My purse is always 6p for each day so far, less the postage and advice that I've been told of.
 10. `book` shows, and `reply` uses, the very signature that was printed on that person's latest
     letter.
-11. An address with "one", or with directions after the church or the pond, fits just the people that
-    it fits when it's written out in full. He quotes and prices my words as I typed them.
+11. An address with "one", or with directions after the church or the pond, fits just the people
+    that it fits when it's written out in full. He quotes and prices my words as I typed them.
 12. Nothing but `sleep` ends the day.
 
 ## Other rules that a player would notice
@@ -63,8 +63,9 @@ None.
 - "Who is a baker" needs a comma before it, and is refused without one, even after "and".
 - He treats "one" as the word that it stands for. So he may ask "Which dog?" of "a white one", but
   not if the address also says "dog". "No one" and "the baker's one" lose him.
-- The "and" that he supplies after the church or the pond counts toward the 200 words. Where it would
-  lose him, as in "the neighbor of the pond without a dog", he's lost at the next word that I typed.
+- The "and" that he supplies after the church or the pond counts toward the 200 words. Where it
+  would lose him, as in "the neighbor of the pond without a dog", he's lost at the next word that I
+  typed.
 - Parentheses group part of an address.
 - Square brackets are dropped from a message, since in a letter they mark a villager's description.
 - While the postman is asking, a line that isn't a command is taken as an answer, and a new letter
@@ -90,10 +91,10 @@ None.
 - A parcel costs 1p for each word as typed, and 3p for each answer that he accepts. "The", "a", "an",
   "'s", punctuation and the message are free, and so are letters and replies. A hyphen parts two
   words, so "next-door" costs 2p.
-- Postage is paid on delivery, to the right door or the wrong one, and may take the purse below zero.
-  Sending a parcel again starts a new price. At zero or below, he takes no new parcel, unless I've
-  paid for advice on that very parcel since I last slept. Then my purse doesn't stop it, whatever
-  address I use, but forbidden words and postage still apply.
+- Postage is paid on delivery, to the right door or the wrong one, and may take the purse below
+  zero. Sending a parcel again starts a new price. At zero or below, he takes no new parcel, unless
+  I've paid for advice on that very parcel since I last slept. Then my purse doesn't stop it,
+  whatever address I use, but forbidden words and postage still apply.
 - `send` refuses a parcel that isn't held or was delivered today, then an address that he can't
   read, then an empty purse, and then a forbidden word. Each takes back a waiting letter. He only
   looks for the recipient after those, so the purse and the words come before "Nobody fits".
