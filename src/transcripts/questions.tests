@@ -1,0 +1,73 @@
+// The postman's questions, and what he makes of the lines that follow them.
+import ../game { Game }
+import ../transcripts { expect_whole_game }
+
+test "his last question is a guess, and after that he gives the letter back" {
+  transcript = """
+    > the house with the spaniel: Tea [at four]?
+    Postman: "Hm. I count 2 people who fit. Which are they: widow or sailor?"
+    > the widow: Gin?
+    Postman: "One letter at a time. An answer has no message, and a new letter
+    needs its 'to'. I count 2 people who fit. Which are they: widow or sailor?"
+    > advice ladder
+    Postman: "That isn't one of the answers. You may also say 'dunno' or 'never
+    mind'. I count 2 people who fit. Which are they: widow or sailor?"
+    > dunno
+    Postman: "No matter. I count 2 people who fit. What sort of person: man or
+    woman?"
+    > dunno
+    Postman: "No matter. I count 2 people who fit. Do you mean the sunburnt widow:
+    yes or no?"
+    > no
+    Postman: "Then I'll make it: the house with the spaniel, not the sunburnt
+    widow."
+    Postman: "Exactly one person fits. Delivered."
+    > to the house with the spaniel
+    Postman: "Hm. I count 2 people who fit. Which are they: widow or sailor?"
+    > dunno
+    Postman: "No matter. I count 2 people who fit. What sort of person: man or
+    woman?"
+    > dunno
+    Postman: "No matter. I count 2 people who fit. Do you mean the sunburnt widow:
+    yes or no?"
+    > dunno
+    Postman: "I've nothing else to ask. Here's your envelope back."
+    > widow
+    That isn't a command. Try 'to ADDRESS', 'send ITEM to ADDRESS' or 'help'.
+    > to the man with a white one
+    Postman: "Hm. I count 2 people who fit. Which dog: spaniel or pug?"
+    > sleep
+    Postman: "No answer? Then it can't go."
+
+    === Day 2 ===
+
+      .--- written on the evening of day 1
+      | A letter. I assumed that someone had died. "Tea at four?", you say. I used
+      | to think that way.
+      |
+      | I've knotted the washing line again, and now nobody can get the sheets
+      | off. Don't lend string to
+      | [the doctor past the house with the quietest pug]. I'll say no more.
+      |
+      | I enclose the ladder that belongs to
+      | [the doctor opposite the widow before the loudest terrier]. I borrowed it
+      | for ten minutes, six years ago. Would you send it on?
+      |
+      | Yours, for the time being, Ned Tolliver
+      | [the sailor with the spaniel]
+      '---
+
+    Postman: "News from last night. The black terrier has left
+    [the woman before the yellow door] and moved in with
+    [the man with the white pug]. I'm told that it's about the sofa. And
+    [the woman opposite the black pug] has painted the door blue. It was yellow."
+
+    Parcels sent home: 0 of 7.
+      The ladder is for
+      [the doctor opposite the widow before the loudest terrier], as of day 1.
+    > spaniel
+    That isn't a command. Try 'to ADDRESS', 'send ITEM to ADDRESS' or 'help'.
+    """
+
+  expect_whole_game(Game(1), transcript)
+}
