@@ -1,0 +1,112 @@
+// What happens while the player sleeps: the replies, the night's change and the morning's post.
+part of game
+
+fn Game.sleep(edit self) -> List<Text> {
+  // The replies are written once, to the day's letters, and before the street changes.
+  claim Game.collect_replies.calls.size == 1
+  claim before Game.collect_replies(game) { game.round == old @round and game.past == old @past }
+
+  var lines = List<Text>()
+  if @round.query is not none { lines += postman.says("No answer? Then it can't go.") + [""] }
+
+  were_done = @chores.are_done()
+  replies = @collect_replies()
+  yesterday = @round.today
+  change = night.choose(yesterday, edit @rng, next => @book.is_misled_by(yesterday, next))
+  @past.push(yesterday)
+  @round = Round(change.applied_to(yesterday))
+  @advised.clear()
+
+  lines += ["=== Day {@day()} ===", ""]
+  for each in replies { lines += each.lines() + [""] }
+  lines += postman.says("News from last night. {change.news(yesterday, edit @rng)}")
+  if not @chores.held.is_empty() { lines += [""] + @parcels() }
+  if @chores.are_done() and not were_done { lines += [""] + @ending() }
+  lines
+}
+
+// Everyone who got a letter today writes one reply, before the street changes.
+fn Game.collect_replies(edit self) -> List<Reply> {
+  claim every person: Person {
+    result.count(answer => answer.writer == person)
+      == if @round.deliveries.any(delivery => delivery.recipient == person) { 1 } else { 0 }
+  }
+
+  claim every answer in result {
+    answer.day == @past.size + 1 and picks_out(@round.today, answer.signature, answer.writer)
+  }
+
+  claim every answer in result { sticks_to_signature(answer, old @book, @round.today) }
+
+  // Each reply goes in the book, and the entries of those who didn't write stay as they were.
+  claim every answer in result { is_recorded(answer, @book) }
+  claim every person: Person {
+    if not result.any(answer => answer.writer == person) {
+      @book.entry_for(person) == (old @book).entry_for(person)
+    }
+  }
+
+  claim @round == old @round and @past == old @past
+  claim are_settled(old @chores, @round.deliveries, @chores)
+
+  var replies = List<Reply>()
+  bundles = @round.deliveries.group_by(delivery => delivery.recipient)
+  for writer, deliveries in bundles {
+    invariant every person: Person {
+      replies.count(answer => answer.writer == person)
+        == if bundles.has(person) and not _rest.has(person) { 1 } else { 0 }
+    }
+
+    invariant every item: Item {
+      every owner: Person {
+        if (old @chores).holds_for(item, owner) {
+          if replies.any(answer => answer.writer == owner) and any each in @round.deliveries {
+            each.recipient == owner and each.letter.parcel == item
+          } {
+            @chores.returned.has(item)
+          } else {
+            @chores.holds_for(item, owner)
+          }
+        }
+      }
+    }
+
+    invariant every person: Person {
+      if _rest.has(person) or not bundles.has(person) {
+        @book.entry_for(person) == (old @book).entry_for(person)
+      }
+    }
+
+    invariant every answer in replies { sticks_to_signature(answer, old @book, @round.today) }
+
+    letters = deliveries.map(delivery => delivery.letter)
+    answer = reply.compose(
+      @round.today,
+      @day(),
+      writer,
+      letters,
+      @book.people(),
+      edit @chores,
+      edit @rng,
+      @book.signature_of(writer),
+    )
+    signed = address.read(answer.signature) catch _ { panic("a signature can always be read") }
+    for letter in letters { @book.remember(letter.address, writer) }
+    @book.record(Entry { person: writer, day: @day(), signed, used: letters[0].address })
+    replies.push(answer)
+  }
+
+  replies
+}
+
+fn Game.ending(self) -> List<Text> {
+  wrong_doors = @chores.wrong_doors.with_noun("wrong door", "wrong doors")
+  met = "{@book.people().size} of your {@round.today.people.size} neighbors"
+  ending = postman.says(postman.congratulations)
+    + [""]
+    + view.wrap(
+      "You've sent every parcel home, in {@past.size} days and with {wrong_doors}, and you know {met}. Stay and write for as long as you like."
+    )
+  if not @is_hard { return ending }
+  ending + ["", "You spent {@spent}p. The postman rates you: {purse.rating(@spent)}."]
+}
