@@ -1,7 +1,7 @@
 // The game's state, and its response to each line that the player types.
 import random
 import ./address
-import ./advice
+import ./hard/advice
 import ./book { Book, Entry }
 import ./command { Command }
 import ./description
@@ -9,10 +9,10 @@ import ./directions { picks_out }
 import ./errands { Errand, Errands, Item }
 import ./help
 import ./night
-import ./own_words
+import ./hard/own_words
 import ./post { Delivery, Letter, Round }
 import ./postman
-import ./purse
+import ./hard/purse
 import ./reply { Reply }
 import ./street { Person, Street }
 import ./view

@@ -1,8 +1,8 @@
 // Plays drawn moves in the hard game, beside an ordinary game in the same village. What the hard
 // one should add is worked out here from the rules and the printed lines, with none of its code.
-import ./command
-import ./game { Game }
-import ./sample
+import ../command
+import ../game { Game }
+import ../sample
 
 type Move =
   | write(envelope: u8)

@@ -1,7 +1,7 @@
 // The hard game's money, in pence.
-import ./address
-import ./post { Letter }
-import ./vocabulary
+import ../address
+import ../post { Letter }
+import ../vocabulary
 
 pub const daily_allowance = 6
 pub const answer_price = 3

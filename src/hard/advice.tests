@@ -1,8 +1,8 @@
 import random
-import ./address
-import ./description
-import ./sample
-import ./street { Breed, Coat, Look, Paint, Person, Plot, Role }
+import ../address
+import ../description
+import ../sample
+import ../street { Breed, Coat, Look, Paint, Person, Plot, Role }
 
 fn parcel_for(owner: Person, shown: Str) -> Errand {
   Errand { item: :hat, owner, address: shown, day: 1 }

@@ -1,10 +1,10 @@
 // The address that the postman suggests for a parcel in the hard game. He draws no random numbers,
 // so asking him doesn't change the replies or the nights.
-import ./directions { picks_out }
-import ./errands { Errand }
+import ../directions { picks_out }
+import ../errands { Errand }
 import ./own_words
 import ./purse
-import ./street { Row, Street }
+import ../street { Row, Street }
 
 pub fn suggest(today: Street, errand: Errand) -> Text {
   claim picks_out(today, result, errand.owner)

@@ -1,6 +1,6 @@
 // The words that a parcel's address may not have in the hard game.
-import ./address
-import ./street { Breed, Coat, Look, Paint, Role }
+import ../address
+import ../street { Breed, Coat, Look, Paint, Role }
 
 // No word of the address is a look, or a role, breed, coat or door color from the description.
 pub spec fn is_allowed(typed: Str, description: Str) -> Bool {
