@@ -146,9 +146,11 @@ pub fn Errands.receive(
   "This {item.name} isn't mine, so I'm sending it back. It belongs to [{address}]."
 }
 
-// `note` goes at the end of the first line.
-pub fn Errands.lines(self, note: Str = "") -> List<Text> {
-  var lines: List<Text> = ["Parcels sent home: {@returned.size} of {Item.all.size}.{note}"]
+pub fn Errands.tally(self) -> Text { "Parcels sent home: {@returned.size} of {Item.all.size}." }
+
+// The list that goes under the tally.
+pub fn Errands.lines(self) -> List<Text> {
+  var lines = List<Text>()
   for errand in @held {
     lines += view.wrap(
       "The {errand.item.name} is for [{errand.address}], as of day {errand.day}.",

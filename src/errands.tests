@@ -42,8 +42,8 @@ test "every item is handed out once, two at a time, and the last one home ends i
 test "the list says how to get a parcel only when there's none to send" {
   var rng = random.new(1)
   var errands = Errands(edit rng)
-  expect errands.lines()
-    == ["Parcels sent home: 0 of 7.", "  Write to someone, and you'll be given one."]
+  expect errands.tally() == "Parcels sent home: 0 of 7."
+  expect errands.lines() == ["  Write to someone, and you'll be given one."]
   _ = errands.begin(sample.lane(), 3, sample.lane().people[0], edit rng)
   expect errands.lines().join(" ").ends_with("as of day 3.")
 }

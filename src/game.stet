@@ -1,39 +1,39 @@
 // The game's state, and its response to each line that the player types.
 import random
 import ./address
-import ./hard/advice
 import ./book { Book, Entry }
 import ./command { Command }
 import ./description
 import ./directions { picks_out }
 import ./errands { Errand, Errands, Item }
+import ./hard/own_words
+import ./hard/purse { Purse, price }
+import ./hard/rules { Rules }
 import ./help
 import ./night
-import ./hard/own_words
 import ./post { Delivery, Letter, Round }
 import ./postman
-import ./hard/purse
 import ./reply { Reply }
 import ./street { Person, Street }
 import ./view
 import ./vocabulary
 
-part game/posting, game/overnight, game/specs
+part game/posting, game/overnight, game/specs, hard/specs
 
 pub type Game {
   rng: random.Rng,
   round: Round,
   chores: Errands,
-  is_hard: Bool,
+  rules: Rules,
   past: List<Street> = [],  // The street on each earlier day, from day 1.
   book: Book = Book(),
-  spent: Int = 0,              // In pence, and only in the hard game.
-  advised: Set<Item> = Set(),  // The parcels on which advice has been paid for today.
 }
 
 pub fn Game.new(seed: u32, is_hard: Bool = false) -> Game {
-  claim result.is_hard == is_hard and result.keeps_to_own_words() and result.balance() == 6
-  claim result.advised.is_empty()
+  claim (result.rules is :hard(_)) == is_hard and result.keeps_to_own_words()
+  claim if result.rules is :hard(purse) {
+    purse.balance == 6 and purse.spent == 0 and purse.advised.is_empty()
+  }
 
   var rng = random.new(seed)
   first_day = street.generate(edit rng)
@@ -42,18 +42,10 @@ pub fn Game.new(seed: u32, is_hard: Bool = false) -> Game {
 
 fn Game.on(take first_day: Street, take rng: random.Rng, is_hard: Bool = false) -> Game {
   chores = Errands(edit rng)
-  Game { rng, round: Round(first_day), chores, is_hard }
+  Game { rng, round: Round(first_day), chores, rules: Rules(is_hard) }
 }
 
 fn Game.day(self) -> Int { @past.size + 1 }
-
-fn Game.balance(self) -> Int { purse.daily_allowance * @day() - @spent }
-
-// Returns the line that tells the player of the charge.
-fn Game.charge(edit self, reason: Str, pence: Int) -> Text {
-  @spent += pence
-  "{reason}: {pence}p. Purse: {@balance()}p."
-}
 
 // Returns the lines to print.
 pub fn Game.respond(edit self, request: Command) -> List<Text> {
@@ -87,9 +79,6 @@ pub fn Game.respond(edit self, request: Command) -> List<Text> {
   // other, and none that's home is ever lent again.
   claim if request is :sleep { are_settled(old @chores, old @round.deliveries, @chores) }
 
-  // It holds of a new game, and so after any number of lines.
-  claim @is_hard == old @is_hard and if (old self).keeps_to_own_words() { @keeps_to_own_words() }
-
   // A parcel's `typed` is the address on the line that sent it, and `answers` counts those since.
   claim every letter: Letter {
     if letter.parcel is not none and @has_taken(letter) and not (old self).has_taken(letter) {
@@ -104,45 +93,30 @@ pub fn Game.respond(edit self, request: Command) -> List<Text> {
     }
   }
 
-  // The purse gains 6p a night, and loses only what the last line of the response tells of.
-  claim if request is :sleep {
-    @balance() == (old self).balance() + 6
-  } else {
-    @has_billed_postage(old self, result)
-      or (@is_hard and request is :advice(_, _) and @tells_of("Advice", 5, old self, result))
-  }
+  // Of all that the replies and the nights depend on, the day changes only its deliveries.
+  claim if request is not :sleep { identical(@rng, old @rng) and identical(@book, old @book) }
 
-  // A parcel counts as advised from when advice on it is paid for until the player sleeps.
-  claim every item: Item {
-    @advised.has(item) == match request {
-      :sleep => false
-      :advice(name, _) if @is_hard and name == item.name and @spent != old @spent => true
-      else => (old @advised).has(item)
-    }
-  }
-
-  // For all that time, an address like those that he advises gets it to its owner, whatever is in
-  // the purse.
+  // The hard game's rules, which hard/specs.stet spells out. A new game keeps to the player's own
+  // words, so that holds after any number of lines.
+  claim (@rules is :hard(_)) == (old @rules is :hard(_))
+  claim if (old self).keeps_to_own_words() { @keeps_to_own_words() }
+  claim @has_kept_accounts(old self, request, result)
+  claim @has_noted_advice(old self, request)
   claim every errand in old @chores.held {
     if request is :send(name, directions, _)
         and name == errand.item.name
-        and (old @advised).has(errand.item)
-        and (every delivery in old @round.deliveries { delivery.letter.parcel != errand.item })
-        and own_words.is_allowed(directions, errand.address)
-        and picks_out(old @round.today, directions, errand.owner) {
+        and (old self).is_sure_to_reach(errand, directions) {
       @has_sent_home(errand)
     }
   }
 
-  // Of all that the replies and the nights depend on, the day changes only its deliveries.
-  claim if request is not :sleep { identical(@rng, old @rng) and identical(@book, old @book) }
-
-  match request {
+  delivered_before = @round.deliveries.size
+  var lines: List<Text> = match request {
     :nothing => []
     :write(directions, message) => @write(directions, message)
     :reply(name, message) => @reply_to(name, message)
     :send(item, directions, message) => @send(item, directions, message)
-    :advice(item, _) if @is_hard => @advise(item)
+    :advice(item, _) if @rules.has_advice() => @advise(item)
     :advice(item, message) => @answer_or_write("advice {item}", message)
     :parcels => @parcels()
     :book => @book.lines()
@@ -150,8 +124,7 @@ pub fn Game.respond(edit self, request: Command) -> List<Text> {
     :look_back("yesterday") => @look(@day() - 1)
     :look_back(word) => if word.to_int() is some(day) { @look(day) } else { @no_such_day() }
     :sleep => @sleep()
-    :help if @is_hard => [help.commands, "", help.hard_rules]
-    :help => [help.commands, help.about_hard]
+    :help => [help.commands] + @rules.help()
     :words => [help.words]
     :quit => postman.says("Leaving? I'll forward your post, if you can say what you're near.")
     :dont_know | :never_mind if @round.query is none => postman.says("I didn't ask you anything.")
@@ -165,11 +138,26 @@ pub fn Game.respond(edit self, request: Command) -> List<Text> {
     }
     :other(words, message) => @answer_or_write(words, message)
   }
+
+  // Postage is due on delivery, whether the line was an address or an answer.
+  if @round.deliveries.get(delivered_before) is some(added) {
+    lines += @rules.charge_postage(added.letter)
+  }
+
+  lines
 }
 
-fn Game.parcels(self) -> List<Text> {
-  if @is_hard { @chores.lines(" Purse: {@balance()}p.") } else { @chores.lines() }
+fn Game.advise(edit self, item_name: Str) -> List<Text> {
+  proved require @rules.has_advice()
+
+  // Advice changes nothing but the purse, so an open question stays open.
+  claim identical(self, Game { ..old self, rules: @rules })
+
+  errand = @parcel_in_hand(item_name) catch refusal { return refusal.lines }
+  @rules.sell_advice(@round.today, errand)
 }
+
+fn Game.parcels(self) -> List<Text> { [@rules.with_balance(@chores.tally())] + @chores.lines() }
 
 fn Game.look(self, day: Int) -> List<Text> {
   if not 1 <= day <= @day() { return @no_such_day() }
@@ -182,43 +170,4 @@ fn Game.look(self, day: Int) -> List<Text> {
 
 fn Game.no_such_day(self) -> List<Text> {
   ["You can look back at any day since day 1, as in 'look 1'. Today is day {@day()}."]
-}
-
-fn Game.advise(edit self, item_name: Str) -> List<Text> {
-  // Advice changes only the purse and which parcels are advised, so an open question stays open.
-  claim identical(self, Game { ..old self, spent: @spent, advised: @advised })
-  claim every item: Item {
-    @advised.has(item)
-      == ((old @advised).has(item) or (item.name == item_name and @spent != old @spent))
-  }
-
-  // He never takes the last penny.
-  claim @spent == old @spent or (@tells_of("Advice", 5, old self, result) and @balance() > 0)
-
-  item = @parcel_in_hand(item_name) catch refusal { return refusal.lines }
-  if @balance() <= purse.advice_price {
-    return postman.says("Advice is {purse.advice_price}p, and you'd have nothing left for postage.")
-  }
-
-  @advised.add(item)
-  postman.says("Try [{advice.suggest(@round.today, @chores.errand_for(item))}].")
-    + [@charge("Advice", purse.advice_price)]
-}
-
-// Why he won't take this parcel in the hard game, though he can read its address.
-fn Game.objection(self, item: Item, directions: Str) -> Text? {
-  claim every errand in @chores.held {
-    if errand.item == item {
-      (result is none)
-        == ((@balance() > 0 or @advised.has(item))
-          and own_words.is_allowed(directions, errand.address))
-    }
-  }
-
-  if @balance() <= 0 and not @advised.has(item) {
-    return "Your purse is empty, and I don't give credit."
-  }
-
-  word = try own_words.first_forbidden(directions, @chores.errand_for(item).address)
-  "Not '{word}', not on this parcel. Use your own words."
 }

@@ -15,7 +15,7 @@ fn Game.sleep(edit self) -> List<Text> {
   change = night.choose(yesterday, edit @rng, next => @book.is_misled_by(yesterday, next))
   @past.push(yesterday)
   @round = Round(change.applied_to(yesterday))
-  @advised.clear()
+  @rules.start_day()
 
   lines += ["=== Day {@day()} ===", ""]
   for each in replies { lines += each.lines() + [""] }
@@ -102,11 +102,10 @@ fn Game.collect_replies(edit self) -> List<Reply> {
 fn Game.ending(self) -> List<Text> {
   wrong_doors = @chores.wrong_doors.with_noun("wrong door", "wrong doors")
   met = "{@book.people().size} of your {@round.today.people.size} neighbors"
-  ending = postman.says(postman.congratulations)
+  postman.says(postman.congratulations)
     + [""]
     + view.wrap(
       "You've sent every parcel home, in {@past.size} days and with {wrong_doors}, and you know {met}. Stay and write for as long as you like."
     )
-  if not @is_hard { return ending }
-  ending + ["", "You spent {@spent}p. The postman rates you: {purse.rating(@spent)}."]
+    + @rules.verdict()
 }

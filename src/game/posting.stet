@@ -1,11 +1,14 @@
 // A letter's way from the player's line to the postman's hands, and through his questions.
 part of game
 
-fn Game.write(edit self, directions: Str, message: Str, parcel: Item? = none) -> List<Text> {
+// Why nothing was handed over, as the lines to print.
+type Refusal { lines: List<Text> }
+
+fn Game.write(edit self, directions: Str, message: Str) -> List<Text> {
   claim adds_one_at_most(old @round.deliveries, @round.deliveries)
   claim every letter: Letter {
     if @has_taken(letter) and not (old self).has_taken(letter) {
-      letter.parcel == parcel and letter.typed == directions and letter.answers == 0
+      letter.parcel is none and letter.typed == directions and letter.answers == 0
     }
   }
 
@@ -13,32 +16,9 @@ fn Game.write(edit self, directions: Str, message: Str, parcel: Item? = none) ->
     @round.deliveries.last() is some(added) and added.letter.message == message
   }
 
-  claim @has_billed_postage(old self, result)
-  claim if (old self).keeps_to_own_words() { @keeps_to_own_words() }
-  claim every errand in old @chores.held {
-    if parcel == errand.item and (old self).is_sure_to_reach(errand, directions) {
-      @has_sent_home(errand)
-    }
-  }
-
   @round.withdraw()
-  envelope = address.read(directions) catch problem {
-    return postman.says(postman.complaint(problem))
-  }
-
-  if @is_hard and parcel is some(item) and @objection(item, directions) is some(speech) {
-    return postman.says(speech)
-  }
-
-  // He reads the address just as `picks_out` does.
-  prove every person: Person {
-    if picks_out(@round.today, directions, person) {
-      description.residents(@round.today, envelope.description) == [person]
-    }
-  }
-
-  used_to_reach = @book.last_reached(envelope)
-  @hand_over(Letter { address: envelope, message, parcel, used_to_reach, typed: directions })
+  letter = @letter_to(directions, message) catch refusal { return refusal.lines }
+  @hand_over(letter)
 }
 
 // The name only finds the address in the book. The letter goes to whoever fits that today.
@@ -50,34 +30,46 @@ fn Game.reply_to(edit self, name: Str, message: Str) -> List<Text> {
 }
 
 fn Game.send(edit self, item_name: Str, directions: Str, message: Str) -> List<Text> {
-  // With a penny in the purse, or advice on this parcel, an address like those that he advises goes
-  // straight to the owner.
+  claim adds_one_at_most(old @round.deliveries, @round.deliveries)
+  claim every letter: Letter {
+    if @has_taken(letter) and not (old self).has_taken(letter) {
+      letter.parcel is some(item)
+        and item.name == item_name
+        and letter.typed == directions
+        and letter.answers == 0
+    }
+  }
+
+  claim if @round.deliveries.size > old @round.deliveries.size {
+    @round.deliveries.last() is some(added) and added.letter.message == message
+  }
+
+  claim if (old self).keeps_to_own_words() { @keeps_to_own_words() }
   claim every errand in old @chores.held {
-    if errand.item.name == item_name
-        and (every delivery in old @round.deliveries { delivery.letter.parcel != errand.item })
-        and (old self).is_sure_to_reach(errand, directions) {
+    if errand.item.name == item_name and (old self).is_sure_to_reach(errand, directions) {
       @has_sent_home(errand)
     }
   }
 
   @round.withdraw()
-  item = @parcel_in_hand(item_name) catch refusal { return refusal.lines }
-  @write(directions, message, parcel: item)
+  errand = @parcel_in_hand(item_name) catch refusal { return refusal.lines }
+  letter = @letter_to(directions, message, errand.item) catch refusal { return refusal.lines }
+  if @rules.objection(errand, directions) is some(speech) { return postman.says(speech) }
+  @hand_over(letter)
 }
 
-type Refusal { lines: List<Text> }
-
 // Finds a parcel that the player holds, and that hasn't been delivered today.
-fn Game.parcel_in_hand(self, item_name: Str) -> Item {
+fn Game.parcel_in_hand(self, item_name: Str) -> Errand {
   claim if succeeds {
-    every item: Item { (item.name == item_name) == (item == result) }
+    @chores.held.has(result)
+      and (every item: Item { (item.name == item_name) == (item == result.item) })
+      and every errand in @chores.held {
+        if errand.item == result.item { errand == result }
+      }
   }
 
   claim every errand in @chores.held {
-    if errand.item.name == item_name
-        and every delivery in @round.deliveries { delivery.letter.parcel != errand.item } {
-      succeeds and result == errand.item
-    }
+    if errand.item.name == item_name and @is_in_hand(errand) { succeeds and result == errand }
   }
 
   item = Item.all.first_where(each => each.name == item_name and @chores.holds(each))
@@ -89,7 +81,31 @@ fn Game.parcel_in_hand(self, item_name: Str) -> Item {
     }
   }
 
-  item
+  @chores.errand_for(item)
+}
+
+// Makes up a letter, if he can read its address.
+fn Game.letter_to(self, directions: Str, message: Str, parcel: Item? = none) -> Letter {
+  claim if succeeds {
+    result.typed == directions
+      and result.message == message
+      and result.parcel == parcel
+      and result.answers == 0
+  }
+
+  // He reads the address just as `picks_out` does.
+  claim every person: Person {
+    if picks_out(@round.today, directions, person) {
+      succeeds and description.residents(@round.today, result.address.description) == [person]
+    }
+  }
+
+  envelope = address.read(directions) catch problem {
+    fail Refusal { lines: postman.says(postman.complaint(problem)) }
+  }
+
+  used_to_reach = @book.last_reached(envelope)
+  Letter { address: envelope, message, parcel, used_to_reach, typed: directions }
 }
 
 // While a question is open, a stray answer mustn't go out as a new letter.
@@ -99,8 +115,6 @@ fn Game.answer_or_write(edit self, words: Str, message: Str) -> List<Text> {
     @round.deliveries.last() is some(added)
       and (message.is_empty() or added.letter.message == message)
   }
-
-  claim @has_billed_postage(old self, result)
 
   if @round.query is some(open) {
     if not message.is_empty() {
@@ -139,18 +153,8 @@ fn Game.hand_over(edit self, letter: Letter) -> List<Text> {
     @round.deliveries.last() is some(added) and added.letter == letter
   }
 
-  claim @has_billed_postage(old self, result)
-  claim if (old self).keeps_to_own_words()
-      and (not @is_hard or (old self).is_in_own_words(letter)) {
-    @keeps_to_own_words()
-  }
-
   match @round.post(letter) {
-    :delivered(_) => {
-      receipt = postman.says(postman.receipt(@round.deliveries.size - 1))
-      if not @is_hard or letter.parcel is none { return receipt }
-      receipt + [@charge("Postage", purse.postage(letter))]
-    }
+    :delivered(_) => postman.says(postman.receipt(@round.deliveries.size - 1))
     :nobody_fits => postman.says(postman.nobody_fits(@round.today, letter.address))
     :several_fit => @ask("Hm.")
   }

@@ -10,6 +10,11 @@ spec fn Game.has_taken(self, letter: Letter) -> Bool {
     or any delivery in @round.deliveries { delivery.letter == letter }
 }
 
+// A parcel is held until the morning, but leaves the player's hands once it's delivered.
+spec fn Game.is_in_hand(self, errand: Errand) -> Bool {
+  every delivery in @round.deliveries { delivery.letter.parcel != errand.item }
+}
+
 spec fn Game.has_sent_home(self, errand: Errand) -> Bool {
   @round.deliveries.last() is some(added)
     and added.letter.parcel == errand.item
@@ -45,41 +50,4 @@ spec fn is_recorded(answer: Reply, addresses: Book) -> Bool {
     and entry.person == answer.writer
     and entry.day == answer.day
     and entry.signed == signed
-}
-
-spec fn Game.is_in_own_words(self, letter: Letter) -> Bool {
-  every errand in @chores.held {
-    if letter.parcel == errand.item { own_words.is_allowed(letter.typed, errand.address) }
-  }
-}
-
-// No parcel that he has delivered today, or is asking about, was typed with a forbidden word.
-spec fn Game.keeps_to_own_words(self) -> Bool {
-  if @is_hard {
-    (every delivery in @round.deliveries { @is_in_own_words(delivery.letter) })
-      and if @round.query is some(open) { @is_in_own_words(open.letter) }
-  }
-}
-
-spec fn Game.is_sure_to_reach(self, errand: Errand, directions: Str) -> Bool {
-  (@balance() > 0 or @advised.has(errand.item))
-    and own_words.is_allowed(directions, errand.address)
-    and picks_out(@round.today, directions, errand.owner)
-}
-
-spec fn Game.tells_of(self, reason: Str, pence: Int, before: Game, lines: [Text]) -> Bool {
-  @balance() == before.balance() - pence
-    and lines.last() == "{reason}: {pence}p. Purse: {@balance()}p."
-}
-
-// A parcel that has just been delivered in the hard game is paid for, and nothing else is.
-spec fn Game.has_billed_postage(self, before: Game, lines: [Text]) -> Bool {
-  if @is_hard
-      and @round.deliveries.size > before.round.deliveries.size
-      and @round.deliveries.last() is some(added)
-      and added.letter.parcel is not none {
-    @tells_of("Postage", purse.price(added.letter.typed) + 3 * added.letter.answers, before, lines)
-  } else {
-    @balance() == before.balance()
-  }
 }

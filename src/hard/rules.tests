@@ -1,9 +1,8 @@
 // The hard game, as a player sees it.
-import ./command
-import ./errands { Item }
-import ./game { Game }
-import ./help
-import ./sample
+import ../command
+import ../errands { Item }
+import ../game { Game }
+import ../sample
 
 // Types a line, and returns the response without its line breaks.
 fn enter(edit village: Game, line: Str) -> Text { village.respond(command.parse(line)).join(" ") }
