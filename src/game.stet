@@ -5,7 +5,7 @@ import ./book { Book, Entry }
 import ./command { Command }
 import ./description
 import ./directions { picks_out }
-import ./errands { Errand, Errands, Item }
+import ./parcels { Parcel, Parcels, Item }
 import ./hard/own_words
 import ./hard/purse { Purse, price }
 import ./hard/rules { Rules }
@@ -23,7 +23,7 @@ part game/posting, game/overnight, game/specs, hard/specs
 pub type Game {
   rng: random.Rng,
   round: Round,
-  chores: Errands,
+  parcels: Parcels,
   rules: Rules,
   past: List<Street> = [],  // The street on each earlier day, from day 1.
   book: Book = Book(),
@@ -41,8 +41,8 @@ pub fn Game.new(seed: u32, is_hard: Bool = false) -> Game {
 }
 
 fn Game.on(take first_day: Street, take rng: random.Rng, is_hard: Bool = false) -> Game {
-  chores = Errands(edit rng)
-  Game { rng, round: Round(first_day), chores, rules: Rules(is_hard) }
+  parcels = Parcels(edit rng)
+  Game { rng, round: Round(first_day), parcels, rules: Rules(is_hard) }
 }
 
 fn Game.day(self) -> Int { @past.size + 1 }
@@ -53,7 +53,7 @@ pub fn Game.respond(edit self, request: Command) -> List<Text> {
   claim if request is not :sleep {
     @round.today == old @round.today
       and @past == old @past
-      and @chores == old @chores
+      and @parcels == old @parcels
       and adds_one_at_most(old @round.deliveries, @round.deliveries)
   }
 
@@ -63,7 +63,7 @@ pub fn Game.respond(edit self, request: Command) -> List<Text> {
     @round.deliveries.last() is some(added)
       and (request.message().is_empty() or added.letter.message == request.message())
       and if request is :other(_, _) | :advice(_, _) and (old @round.query) is some(open) {
-        added.letter.message == open.letter.message and added.letter.parcel == open.letter.parcel
+        added.letter.message == open.letter.message and added.letter.item == open.letter.item
       }
   }
 
@@ -77,16 +77,16 @@ pub fn Game.respond(edit self, request: Command) -> List<Text> {
 
   // Overnight, a parcel goes home if it was delivered to its owner. The player still holds any
   // other, and none that's home is ever lent again.
-  claim if request is :sleep { are_settled(old @chores, old @round.deliveries, @chores) }
+  claim if request is :sleep { are_settled(old @parcels, old @round.deliveries, @parcels) }
 
   // A parcel's `typed` is the address on the line that sent it, and `answers` counts those since.
   claim every letter: Letter {
-    if letter.parcel is not none and @has_taken(letter) and not (old self).has_taken(letter) {
+    if letter.item is not none and @has_taken(letter) and not (old self).has_taken(letter) {
       if request is :send(_, directions, _) {
         letter.typed == directions and letter.answers == 0
       } else {
         (old @round.query) is some(open)
-          and letter.parcel == open.letter.parcel
+          and letter.item == open.letter.item
           and letter.typed == open.letter.typed
           and letter.answers == open.letter.answers + 1
       }
@@ -102,11 +102,11 @@ pub fn Game.respond(edit self, request: Command) -> List<Text> {
   claim if (old self).keeps_to_own_words() { @keeps_to_own_words() }
   claim @has_kept_accounts(old self, request, result)
   claim @has_noted_advice(old self, request)
-  claim every errand in old @chores.held {
+  claim every parcel in old @parcels.held {
     if request is :send(name, directions, _)
-        and name == errand.item.name
-        and (old self).is_sure_to_reach(errand, directions) {
-      @has_sent_home(errand)
+        and name == parcel.item.name
+        and (old self).is_sure_to_reach(parcel, directions) {
+      @has_sent_home(parcel)
     }
   }
 
@@ -118,7 +118,7 @@ pub fn Game.respond(edit self, request: Command) -> List<Text> {
     :send(item, directions, message) => @send(item, directions, message)
     :advice(item, _) if @rules.has_advice() => @advise(item)
     :advice(item, message) => @answer_or_write("advice {item}", message)
-    :parcels => @parcels()
+    :parcels => @list_parcels()
     :book => @book.lines()
     :look => @look(@day())
     :look_back("yesterday") => @look(@day() - 1)
@@ -153,11 +153,13 @@ fn Game.advise(edit self, item_name: Str) -> List<Text> {
   // Advice changes nothing but the purse, so an open question stays open.
   claim identical(self, Game { ..old self, rules: @rules })
 
-  errand = @parcel_in_hand(item_name) catch refusal { return refusal.lines }
-  @rules.sell_advice(@round.today, errand)
+  parcel = @parcel_in_hand(item_name) catch refusal { return refusal.lines }
+  @rules.sell_advice(@round.today, parcel)
 }
 
-fn Game.parcels(self) -> List<Text> { [@rules.with_balance(@chores.tally())] + @chores.lines() }
+fn Game.list_parcels(self) -> List<Text> {
+  [@rules.with_balance(@parcels.tally())] + @parcels.lines()
+}
 
 fn Game.look(self, day: Int) -> List<Text> {
   if not 1 <= day <= @day() { return @no_such_day() }

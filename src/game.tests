@@ -392,7 +392,7 @@ test "a parcel has to be held, and can be sent only once a day" {
   _ = game.enter("to the purple door")
   expect game.enter("sleep").contains("I enclose")
 
-  item = game.chores.held[0].item.name
+  item = game.parcels.held[0].item.name
   expect game.enter("send {item} to the widow").contains("3 people")
   expect game.enter("never mind").contains("envelope back")
   expect game.enter("send the {item} to the beekeeper").contains("Delivered")
@@ -408,23 +408,23 @@ test "the game is won by reading each parcel's address on the day it was written
     morning = game.enter("sleep")
     endings += morning.count("voted you an address")
     if morning.contains("voted you an address") {
-      expect game.chores.are_done()
+      expect game.parcels.are_done()
       expect morning.contains("in {game.day() - 1} days and with 0 wrong doors")
       expect morning.contains("you know {game.book.people().size} of your 16 neighbors")
       expect morning.ends_with("as long as you like.")
     }
 
-    for errand in copy game.chores.held {
-      then = game.past[errand.day - 1]
-      [owner] = description.residents(then, address.read(errand.address).description) else {
+    for parcel in copy game.parcels.held {
+      then = game.past[parcel.day - 1]
+      [owner] = description.residents(then, address.read(parcel.tag).description) else {
         panic("the address didn't fit one person")
       }
 
-      _ = game.enter("send {errand.item.name} to the {owner.look.name} {owner.role.name}")
+      _ = game.enter("send {parcel.item.name} to the {owner.look.name} {owner.role.name}")
     }
   }
 
-  expect endings == 1 and game.chores.are_done() and game.chores.wrong_doors == 0
+  expect endings == 1 and game.parcels.are_done() and game.parcels.wrong_doors == 0
 }
 
 type Move =
@@ -455,7 +455,7 @@ fn Game.line_for(self, move: Move) -> Text? {
   match move {
     :write(n) => "to {try nth(envelopes, n)}: [hello]"
     :reply(n) => "reply {(try nth(@book.people(), n)).name.text}"
-    :send(n) => "send {(try nth(@chores.held, n)).item.name} to {try nth(envelopes, n / 2)}"
+    :send(n) => "send {(try nth(@parcels.held, n)).item.name} to {try nth(envelopes, n / 2)}"
     :answer(n) => (try nth((try @round.query).questions[0].choices, n)).label
     :dunno => "dunno"
     :look_back(day) => "look {day}"
@@ -507,13 +507,13 @@ fn Game.sleep_and_check(edit self) {
   expect_true_news(rest, evening.today, @round.today)
 
   // The morning lists each parcel, with directions that led to its owner on the day that it gives.
-  for errand in @chores.held {
-    expect rest.contains("The {errand.item.name} is for")
-    expect rest.contains("[{errand.address}],")
-    expect picks_out(@past[errand.day - 1], errand.address, errand.owner)
+  for parcel in @parcels.held {
+    expect rest.contains("The {parcel.item.name} is for")
+    expect rest.contains("[{parcel.tag}],")
+    expect picks_out(@past[parcel.day - 1], parcel.tag, parcel.owner)
   }
 
-  items = @chores.held.map(errand => errand.item) + @chores.returned
+  items = @parcels.held.map(parcel => parcel.item) + @parcels.returned
   expect Set.of(items).size == items.size
 }
 

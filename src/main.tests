@@ -1,6 +1,6 @@
 // These tests run the real main on a simulated machine.
 import server/scenarios { becomes_true, run_command, start_command }
-import ./errands
+import ./parcels
 
 test "a seed chooses the village, and a bad one is refused" with scenarios {
   scenarios.run(main, autostart: false, () => {
@@ -54,7 +54,7 @@ test "--hard starts the hard game, and the welcome says so" with scenarios {
       == "{help.welcome}\nThis is village 1, the hard way. Read 'help' before you send a parcel.\n\n"
 
     input = "to the oldest person\nsleep\n"
-      + errands.Item.all.map(item => "send {item.name} to the barefoot woman\n").join("")
+      + parcels.Item.all.map(item => "send {item.name} to the barefoot woman\n").join("")
     expect run_command("--seed 1 --hard", input).stdout.contains("Not 'barefoot'")
     expect not run_command("--seed 1", input).stdout.contains("Not 'barefoot'")
   })

@@ -1,14 +1,14 @@
 // One day's deliveries. This is the only module that can deliver a letter, or query one.
 import ./address { Address }
 import ./description { residents }
-import ./errands { Item }
+import ./parcels { Item }
 import ./question { Question, follows_the_truth, narrows }
 import ./street { Person, Street }
 
 pub data Letter {
   address: Address,
   message: Text = "",
-  parcel: Item? = none,
+  item: Item? = none,  // What's inside, if it's a parcel.
   used_to_reach: Person? = none,  // Whom the player knows this address by. The postman ignores it.
   typed: Text = "",  // The address as the player typed it, before he wrote any answers on it.
   answers: Int = 0,  // How many he has written on it.

@@ -1,7 +1,7 @@
 // The letters that villagers write back.
 import random
 import ./directions
-import ./errands { Errands, Item }
+import ./parcels as parcels { Parcels, Item }
 import ./post { Letter }
 import ./street { Person, Street }
 import ./view
@@ -17,7 +17,7 @@ pub fn compose(
   writer: Person,
   letters: [Letter],
   known: [Person],
-  edit chores: Errands,
+  edit parcels: Parcels,
   edit rng: random.Rng,
   last_signature: Text? = none,
 ) -> Reply {
@@ -31,17 +31,17 @@ pub fn compose(
   // every other one, for the same owner.
   claim every item: Item {
     every owner: Person {
-      if (old chores).holds_for(item, owner) {
-        if owner == writer and any letter in letters { letter.parcel == item } {
-          chores.returned.has(item)
+      if (old parcels).holds_for(item, owner) {
+        if owner == writer and any letter in letters { letter.item == item } {
+          parcels.returned.has(item)
         } else {
-          chores.holds_for(item, owner)
+          parcels.holds_for(item, owner)
         }
       }
     }
   }
 
-  claim every item in old chores.returned { chores.returned.has(item) }
+  claim every item in old parcels.returned { parcels.returned.has(item) }
 
   temper = voice.temper(writer)
   var opening: List<Text> = [
@@ -59,30 +59,30 @@ pub fn compose(
   }
 
   var paragraphs: List<Text> = [opening.join(" ")]
-  parcels = letters.filter_map(letter => letter.parcel)
-  for at, item in parcels {
+  items = letters.filter_map(letter => letter.item)
+  for at, item in items {
     invariant every sent: Item {
       every owner: Person {
-        if (old chores).holds_for(sent, owner) {
-          if owner == writer and parcels[..at].has(sent) {
-            chores.returned.has(sent)
+        if (old parcels).holds_for(sent, owner) {
+          if owner == writer and items[..at].has(sent) {
+            parcels.returned.has(sent)
           } else {
-            chores.holds_for(sent, owner)
+            parcels.holds_for(sent, owner)
           }
         }
       }
     }
 
     // allow(slow-guard): the player holds two parcels at most.
-    paragraphs.push(chores.receive(today, day, item, writer, edit rng))
+    paragraphs.push(parcels.receive(today, day, item, writer, edit rng))
   }
 
   news = voice.own_news(writer, today.dogs.filter(dog => dog.home == writer.home), edit rng)
   subject = someone_else(today, writer, known, edit rng)
   paragraphs.push("{news} {voice.gossip(subject, mention(today, subject, edit rng), edit rng)}")
-  if chores.has_room() {
+  if parcels.has_room() {
     owner = someone_else(today, writer, known + [subject], edit rng)
-    paragraphs.push(chores.begin(today, day, owner, edit rng))
+    paragraphs.push(parcels.begin(today, day, owner, edit rng))
   }
 
   Reply { writer, day, paragraphs, signature: sign(today, writer, last_signature, edit rng) }

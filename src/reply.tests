@@ -7,9 +7,9 @@ fn letter(message: Str) -> Letter { Letter { address: address.read("the man"), m
 test "a reply is dated, takes up the message, and is signed" {
   var rng = random.new(1)
   lane = sample.lane()
-  var chores = Errands(edit rng)
+  var parcels = Parcels(edit rng)
   letters = [letter("Tea?"), letter("")]
-  lines = compose(lane, 4, lane.people[2], letters, [], edit chores, edit rng).lines()
+  lines = compose(lane, 4, lane.people[2], letters, [], edit parcels, edit rng).lines()
   text = lines.join(" ")
   expect lines[0].ends_with("day 4") and lines.all(line => line.size <= 78)
   expect text.contains("Dear stranger") and text.contains("2 letters")
@@ -20,11 +20,11 @@ test "the gossip and the parcel point to two strangers, and the signature to the
   seed: u32,
 ) {
   var rng = random.new(seed)
-  var chores = Errands(edit rng)
+  var parcels = Parcels(edit rng)
   lane = sample.lane()
   known = lane.people.filter(person => person.role != :fiddler)
   text =
-    compose(lane, 1, lane.people[0], [letter("")], known, edit chores, edit rng).lines().join("\n")
+    compose(lane, 1, lane.people[0], [letter("")], known, edit parcels, edit rng).lines().join("\n")
   named = sample.mentions(text).map(words => {
     description.residents(lane, address.read(words).description).map(one => one.name)
   })
@@ -34,8 +34,8 @@ test "the gossip and the parcel point to two strangers, and the signature to the
 
 fn opening(writer: Person, letters: [Letter], known: [Person] = []) -> Text {
   var rng = random.new(1)
-  var chores = Errands(edit rng)
-  compose(sample.lane(), 1, writer, letters, known, edit chores, edit rng).paragraphs[0]
+  var parcels = Parcels(edit rng)
+  compose(sample.lane(), 1, writer, letters, known, edit parcels, edit rng).paragraphs[0]
 }
 
 // The sample street has somebody of every temper.
@@ -72,9 +72,9 @@ test "people write of their own dogs, and send parcels only to other houses" (se
   var rng = random.new(seed)
   lane = sample.lane()
   for writer in lane.people {
-    var chores = Errands(edit rng)
-    answer = compose(lane, 1, writer, [letter("")], lane.people, edit chores, edit rng)
-    expect chores.held[0].owner.home != writer.home
+    var parcels = Parcels(edit rng)
+    answer = compose(lane, 1, writer, [letter("")], lane.people, edit parcels, edit rng)
+    expect parcels.held[0].owner.home != writer.home
 
     own_news = answer.paragraphs[1].cut('[').0
     for dog in lane.dogs {
@@ -86,10 +86,10 @@ test "people write of their own dogs, and send parcels only to other houses" (se
 // Edith's reply, and the next number that's drawn after it.
 fn from_edith(seed: u32, last_signature: Text?) -> (Reply, Int) {
   var rng = random.new(seed)
-  var chores = Errands(edit rng)
+  var parcels = Parcels(edit rng)
   lane = sample.lane()
   edith = lane.people[5]
-  answer = compose(lane, 2, edith, [letter("")], [edith], edit chores, edit rng, last_signature)
+  answer = compose(lane, 2, edith, [letter("")], [edith], edit parcels, edit rng, last_signature)
   (answer, rng.below(1_000_000))
 }
 

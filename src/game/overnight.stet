@@ -9,7 +9,7 @@ fn Game.sleep(edit self) -> List<Text> {
   var lines = List<Text>()
   if @round.query is not none { lines += postman.says("No answer? Then it can't go.") + [""] }
 
-  were_done = @chores.are_done()
+  were_done = @parcels.are_done()
   replies = @collect_replies()
   yesterday = @round.today
   change = night.choose(yesterday, edit @rng, next => @book.is_misled_by(yesterday, next))
@@ -20,8 +20,8 @@ fn Game.sleep(edit self) -> List<Text> {
   lines += ["=== Day {@day()} ===", ""]
   for each in replies { lines += each.lines() + [""] }
   lines += postman.says("News from last night. {change.news(yesterday, edit @rng)}")
-  if not @chores.held.is_empty() { lines += [""] + @parcels() }
-  if @chores.are_done() and not were_done { lines += [""] + @ending() }
+  if not @parcels.held.is_empty() { lines += [""] + @list_parcels() }
+  if @parcels.are_done() and not were_done { lines += [""] + @ending() }
   lines
 }
 
@@ -47,7 +47,7 @@ fn Game.collect_replies(edit self) -> List<Reply> {
   }
 
   claim @round == old @round and @past == old @past
-  claim are_settled(old @chores, @round.deliveries, @chores)
+  claim are_settled(old @parcels, @round.deliveries, @parcels)
 
   var replies = List<Reply>()
   bundles = @round.deliveries.group_by(delivery => delivery.recipient)
@@ -59,13 +59,13 @@ fn Game.collect_replies(edit self) -> List<Reply> {
 
     invariant every item: Item {
       every owner: Person {
-        if (old @chores).holds_for(item, owner) {
+        if (old @parcels).holds_for(item, owner) {
           if replies.any(answer => answer.writer == owner) and any each in @round.deliveries {
-            each.recipient == owner and each.letter.parcel == item
+            each.recipient == owner and each.letter.item == item
           } {
-            @chores.returned.has(item)
+            @parcels.returned.has(item)
           } else {
-            @chores.holds_for(item, owner)
+            @parcels.holds_for(item, owner)
           }
         }
       }
@@ -86,7 +86,7 @@ fn Game.collect_replies(edit self) -> List<Reply> {
       writer,
       letters,
       @book.people(),
-      edit @chores,
+      edit @parcels,
       edit @rng,
       @book.signature_of(writer),
     )
@@ -100,7 +100,7 @@ fn Game.collect_replies(edit self) -> List<Reply> {
 }
 
 fn Game.ending(self) -> List<Text> {
-  wrong_doors = @chores.wrong_doors.with_noun("wrong door", "wrong doors")
+  wrong_doors = @parcels.wrong_doors.with_noun("wrong door", "wrong doors")
   met = "{@book.people().size} of your {@round.today.people.size} neighbors"
   postman.says(postman.congratulations)
     + [""]

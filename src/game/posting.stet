@@ -8,7 +8,7 @@ fn Game.write(edit self, directions: Str, message: Str) -> List<Text> {
   claim adds_one_at_most(old @round.deliveries, @round.deliveries)
   claim every letter: Letter {
     if @has_taken(letter) and not (old self).has_taken(letter) {
-      letter.parcel is none and letter.typed == directions and letter.answers == 0
+      letter.item is none and letter.typed == directions and letter.answers == 0
     }
   }
 
@@ -33,7 +33,7 @@ fn Game.send(edit self, item_name: Str, directions: Str, message: Str) -> List<T
   claim adds_one_at_most(old @round.deliveries, @round.deliveries)
   claim every letter: Letter {
     if @has_taken(letter) and not (old self).has_taken(letter) {
-      letter.parcel is some(item)
+      letter.item is some(item)
         and item.name == item_name
         and letter.typed == directions
         and letter.answers == 0
@@ -45,51 +45,51 @@ fn Game.send(edit self, item_name: Str, directions: Str, message: Str) -> List<T
   }
 
   claim if (old self).keeps_to_own_words() { @keeps_to_own_words() }
-  claim every errand in old @chores.held {
-    if errand.item.name == item_name and (old self).is_sure_to_reach(errand, directions) {
-      @has_sent_home(errand)
+  claim every parcel in old @parcels.held {
+    if parcel.item.name == item_name and (old self).is_sure_to_reach(parcel, directions) {
+      @has_sent_home(parcel)
     }
   }
 
   @round.withdraw()
-  errand = @parcel_in_hand(item_name) catch refusal { return refusal.lines }
-  letter = @letter_to(directions, message, errand.item) catch refusal { return refusal.lines }
-  if @rules.objection(errand, directions) is some(speech) { return postman.says(speech) }
+  parcel = @parcel_in_hand(item_name) catch refusal { return refusal.lines }
+  letter = @letter_to(directions, message, parcel.item) catch refusal { return refusal.lines }
+  if @rules.objection(parcel, directions) is some(speech) { return postman.says(speech) }
   @hand_over(letter)
 }
 
 // Finds a parcel that the player holds, and that hasn't been delivered today.
-fn Game.parcel_in_hand(self, item_name: Str) -> Errand {
+fn Game.parcel_in_hand(self, item_name: Str) -> Parcel {
   claim if succeeds {
-    @chores.held.has(result)
+    @parcels.held.has(result)
       and (every item: Item { (item.name == item_name) == (item == result.item) })
-      and every errand in @chores.held {
-        if errand.item == result.item { errand == result }
+      and every parcel in @parcels.held {
+        if parcel.item == result.item { parcel == result }
       }
   }
 
-  claim every errand in @chores.held {
-    if errand.item.name == item_name and @is_in_hand(errand) { succeeds and result == errand }
+  claim every parcel in @parcels.held {
+    if parcel.item.name == item_name and @is_in_hand(parcel) { succeeds and result == parcel }
   }
 
-  item = Item.all.first_where(each => each.name == item_name and @chores.holds(each))
-    else fail Refusal { lines: ["You have no {item_name} to send."] + @parcels() }
+  item = Item.all.first_where(each => each.name == item_name and @parcels.holds(each))
+    else fail Refusal { lines: ["You have no {item_name} to send."] + @list_parcels() }
 
-  if @round.deliveries.any(delivery => delivery.letter.parcel == item) {
+  if @round.deliveries.any(delivery => delivery.letter.item == item) {
     fail Refusal {
       lines: postman.says("I delivered that today. You'll hear about it in the morning."),
     }
   }
 
-  @chores.errand_for(item)
+  @parcels.containing(item)
 }
 
 // Makes up a letter, if he can read its address.
-fn Game.letter_to(self, directions: Str, message: Str, parcel: Item? = none) -> Letter {
+fn Game.letter_to(self, directions: Str, message: Str, item: Item? = none) -> Letter {
   claim if succeeds {
     result.typed == directions
       and result.message == message
-      and result.parcel == parcel
+      and result.item == item
       and result.answers == 0
   }
 
@@ -105,7 +105,7 @@ fn Game.letter_to(self, directions: Str, message: Str, parcel: Item? = none) -> 
   }
 
   used_to_reach = @book.last_reached(envelope)
-  Letter { address: envelope, message, parcel, used_to_reach, typed: directions }
+  Letter { address: envelope, message, item, used_to_reach, typed: directions }
 }
 
 // While a question is open, a stray answer mustn't go out as a new letter.

@@ -11,21 +11,21 @@ spec fn Game.has_taken(self, letter: Letter) -> Bool {
 }
 
 // A parcel is held until the morning, but leaves the player's hands once it's delivered.
-spec fn Game.is_in_hand(self, errand: Errand) -> Bool {
-  every delivery in @round.deliveries { delivery.letter.parcel != errand.item }
+spec fn Game.is_in_hand(self, parcel: Parcel) -> Bool {
+  every delivery in @round.deliveries { delivery.letter.item != parcel.item }
 }
 
-spec fn Game.has_sent_home(self, errand: Errand) -> Bool {
+spec fn Game.has_sent_home(self, parcel: Parcel) -> Bool {
   @round.deliveries.last() is some(added)
-    and added.letter.parcel == errand.item
-    and added.recipient == errand.owner
+    and added.letter.item == parcel.item
+    and added.recipient == parcel.owner
 }
 
-spec fn are_settled(before: Errands, deliveries: [Delivery], after: Errands) -> Bool {
+spec fn are_settled(before: Parcels, deliveries: [Delivery], after: Parcels) -> Bool {
   (every item in before.returned { after.returned.has(item) }) and every item: Item {
     every owner: Person {
       if before.holds_for(item, owner) {
-        if any each in deliveries { each.recipient == owner and each.letter.parcel == item } {
+        if any each in deliveries { each.recipient == owner and each.letter.item == item } {
           after.returned.has(item)
         } else {
           after.holds_for(item, owner)

@@ -4,9 +4,7 @@ import ../description
 import ../sample
 import ../street { Breed, Coat, Look, Paint, Person, Plot, Role }
 
-fn parcel_for(owner: Person, shown: Str) -> Errand {
-  Errand { item: :hat, owner, address: shown, day: 1 }
-}
+fn parcel_for(owner: Person, tag: Str) -> Parcel { Parcel { item: :hat, owner, tag, day: 1 } }
 
 fn fitting(today: Street, text: Str) -> List<Person> {
   description.residents(today, address.read(text).description)

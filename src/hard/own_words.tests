@@ -1,21 +1,21 @@
-const description = "the baker opposite the red door past the black pug"
+const tag = "the baker opposite the red door past the black pug"
 
-test "no look is allowed, whatever the description" {
+test "no look is allowed, whatever the tag" {
   look = each(Look.all).name
-  expect first_forbidden("the {look} man", description) == look
+  expect first_forbidden("the {look} man", tag) == look
 }
 
-test "a role, breed, coat or color is forbidden only if the description has it" {
+test "a role, breed, coat or color is forbidden only if the tag has it" {
   for word in ["baker", "red", "black", "pug"] {
-    expect first_forbidden("the man with the {word}", description) == word
+    expect first_forbidden("the man with the {word}", tag) == word
   }
 
-  expect first_forbidden("the widow with a blue door and a white poodle", description) is none
+  expect first_forbidden("the widow with a blue door and a white poodle", tag) is none
 }
 
-test "the description's other words may be used again" {
-  shown = "the woman opposite the house with the loudest terrier"
-  expect first_forbidden("the woman opposite the house with the loudest dog", shown) is none
+test "the tag's other words may be used again" {
+  other_tag = "the woman opposite the house with the loudest terrier"
+  expect first_forbidden("the woman opposite the house with the loudest dog", other_tag) is none
 }
 
 test "a denial, capitals and punctuation hide nothing" {
@@ -25,11 +25,11 @@ test "a denial, capitals and punctuation hide nothing" {
     "the pug’s owner",
     "one by(pug),a man",
   ] {
-    expect first_forbidden(typed, description) == "pug"
+    expect first_forbidden(typed, tag) == "pug"
   }
 }
 
-test "the first word is the address's, and not the description's" {
-  expect first_forbidden("the pug's freckled baker", description) == "pug"
-  expect first_forbidden("the freckled baker with the pug", description) == "freckled"
+test "the first word is the address's, and not the tag's" {
+  expect first_forbidden("the pug's freckled baker", tag) == "pug"
+  expect first_forbidden("the freckled baker with the pug", tag) == "freckled"
 }

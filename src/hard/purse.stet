@@ -1,6 +1,6 @@
 // The hard game's money, in pence: what things cost, and what the player can afford.
 import ../address
-import ../errands { Item }
+import ../parcels { Item }
 import ../post { Letter }
 import ../vocabulary
 

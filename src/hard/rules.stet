@@ -1,6 +1,6 @@
 // All that the hard game adds to the ordinary one. The game calls on these methods whichever is
 // being played, and in the ordinary game they refuse nothing and charge nothing.
-import ../errands { Errand }
+import ../parcels { Parcel }
 import ../help
 import ../post { Letter }
 import ../postman
@@ -16,24 +16,24 @@ pub fn Rules.new(is_hard: Bool) -> Rules {
 }
 
 // Why he won't take this parcel, though he can read its address.
-pub fn Rules.objection(self, errand: Errand, typed: Str) -> Text? {
+pub fn Rules.objection(self, parcel: Parcel, typed: Str) -> Text? {
   claim if self is :hard(purse) {
     (result is none)
-      == ((purse.balance > 0 or purse.advised.has(errand.item))
-        and own_words.is_allowed(typed, errand.address))
+      == ((purse.balance > 0 or purse.advised.has(parcel.item))
+        and own_words.is_allowed(typed, parcel.tag))
   } else {
     result is none
   }
 
   :hard(purse) = self else return none
-  if not purse.can_send(errand.item) { return "Your purse is empty, and I don't give credit." }
-  word = try own_words.first_forbidden(typed, errand.address)
+  if not purse.can_send(parcel.item) { return "Your purse is empty, and I don't give credit." }
+  word = try own_words.first_forbidden(typed, parcel.tag)
   "Not '{word}', not on this parcel. Use your own words."
 }
 
 // Takes payment for a letter that has just been delivered. Only a parcel costs anything.
 pub fn Rules.charge_postage(edit self, letter: Letter) -> List<Text> {
-  if letter.parcel is not none and edit self is :hard(purse) {
+  if letter.item is not none and edit self is :hard(purse) {
     [purse.pay_postage(letter)]
   } else {
     []
@@ -42,7 +42,7 @@ pub fn Rules.charge_postage(edit self, letter: Letter) -> List<Text> {
 
 pub fn Rules.has_advice(self) -> Bool { self is :hard(_) }
 
-pub fn Rules.sell_advice(edit self, today: Street, errand: Errand) -> List<Text> {
+pub fn Rules.sell_advice(edit self, today: Street, parcel: Parcel) -> List<Text> {
   proved require @has_advice()
 
   :hard(purse) = edit self else panic("only the hard game has advice")
@@ -50,7 +50,7 @@ pub fn Rules.sell_advice(edit self, today: Street, errand: Errand) -> List<Text>
     return postman.says("Advice is {advice_price}p, and you'd have nothing left for postage.")
   }
 
-  postman.says("Try [{advice.suggest(today, errand)}].") + [purse.pay_for_advice(errand.item)]
+  postman.says("Try [{advice.suggest(today, parcel)}].") + [purse.pay_for_advice(parcel.item)]
 }
 
 pub fn Rules.start_day(edit self) {

@@ -1,6 +1,6 @@
 // The hard game, as a player sees it.
 import ../command
-import ../errands { Item }
+import ../parcels { Item }
 import ../game { Game }
 import ../sample
 

@@ -3,8 +3,8 @@
 part of game
 
 spec fn Game.is_in_own_words(self, letter: Letter) -> Bool {
-  every errand in @chores.held {
-    if letter.parcel == errand.item { own_words.is_allowed(letter.typed, errand.address) }
+  every parcel in @parcels.held {
+    if letter.item == parcel.item { own_words.is_allowed(letter.typed, parcel.tag) }
   }
 }
 
@@ -18,12 +18,12 @@ spec fn Game.keeps_to_own_words(self) -> Bool {
 
 // The parcel is in hand, and the address is like those that he advises: it's allowed, and fits the
 // owner alone. There's also a penny in the purse, or else advice on this parcel has been paid for.
-spec fn Game.is_sure_to_reach(self, errand: Errand, typed: Str) -> Bool {
-  @is_in_hand(errand)
-    and picks_out(@round.today, typed, errand.owner)
+spec fn Game.is_sure_to_reach(self, parcel: Parcel, typed: Str) -> Bool {
+  @is_in_hand(parcel)
+    and picks_out(@round.today, typed, parcel.owner)
     and if @rules is :hard(purse) {
-      own_words.is_allowed(typed, errand.address)
-        and (purse.balance > 0 or purse.advised.has(errand.item))
+      own_words.is_allowed(typed, parcel.tag)
+        and (purse.balance > 0 or purse.advised.has(parcel.item))
     }
 }
 
@@ -35,7 +35,7 @@ spec fn Game.has_kept_accounts(self, before: Game, request: Command, lines: [Tex
       now.balance == was.balance + 6 and now.spent == was.spent
     } else if @round.deliveries.size > before.round.deliveries.size
         and @round.deliveries.last() is some(added)
-        and added.letter.parcel is not none {
+        and added.letter.item is not none {
       tells_of("Postage", price(added.letter.typed) + 3 * added.letter.answers, was, now, lines)
     } else {
       (now.balance == was.balance and now.spent == was.spent)

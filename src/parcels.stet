@@ -14,24 +14,24 @@ pub table Item | excuse: Str                                     | thanks: Str {
   goose        | "Mind the front end."                           | "She hasn't changed. I write this from the wardrobe."
 }
 
-// `address` described the owner on `day`, and may not do so now.
-pub data Errand { item: Item, owner: Person, address: Text, day: Int }
+// `tag` is a villager's words for the owner. They were true on `day`, and may not be now.
+pub data Parcel { item: Item, owner: Person, tag: Text, day: Int }
 
-// The parcel is this person's, and its directions, dated today, lead to them alone.
-pub spec fn Errand.is_fresh(self, today: Street, day: Int, owner: Person) -> Bool {
-  @owner == owner and @day == day and directions.picks_out(today, @address, owner)
+// The parcel is this person's, and its tag, dated today, leads to them alone.
+pub spec fn Parcel.is_fresh(self, today: Street, day: Int, owner: Person) -> Bool {
+  @owner == owner and @day == day and directions.picks_out(today, @tag, owner)
 }
 
-pub type Errands {
+pub type Parcels {
   still_lent: List<Item>,
-  pub readonly held: List<Errand> = [],
+  pub readonly held: List<Parcel> = [],
   pub readonly returned: List<Item> = [],
   pub readonly wrong_doors: Int = 0,
 }
   // Each item is in exactly one place, so none is lost and none is handed out twice.
   claim every item: Item {
     @still_lent.count(lent => lent == item)
-        + @held.count(errand => errand.item == item)
+        + @held.count(parcel => parcel.item == item)
         + @returned.count(home => home == item)
       == 1
   }
@@ -39,7 +39,7 @@ pub type Errands {
 
 const most_held = 2
 
-pub fn Errands.new(edit rng: random.Rng) -> Errands {
+pub fn Parcels.new(edit rng: random.Rng) -> Parcels {
   claim result.held.is_empty() and result.returned.is_empty() and result.wrong_doors == 0
 
   still_lent = rng.sample(Item.all, Item.all.size)
@@ -50,31 +50,31 @@ pub fn Errands.new(edit rng: random.Rng) -> Errands {
   prove every item: Item { still_lent.has(item) }
   prove every item: Item { still_lent.count(lent => lent == item) == 1 }
 
-  Errands { still_lent }
+  Parcels { still_lent }
 }
 
-pub fn Errands.are_done(self) -> Bool {
+pub fn Parcels.are_done(self) -> Bool {
   claim result == every item: Item { @returned.has(item) }
 
   Item.all.all(item => @returned.has(item))
 }
 
-pub fn Errands.holds(self, item: Item) -> Bool { @held.any(errand => errand.item == item) }
+pub fn Parcels.holds(self, item: Item) -> Bool { @held.any(parcel => parcel.item == item) }
 
-pub fn Errands.errand_for(self, item: Item) -> Errand {
+pub fn Parcels.containing(self, item: Item) -> Parcel {
   claim @held.has(result) and result.item == item
-  claim every errand in @held {
-    if errand.item == item { errand == result }
+  claim every parcel in @held {
+    if parcel.item == item { parcel == result }
   }
 
-  @held.first_where(errand => errand.item == item) else panic("the player holds it")
+  @held.first_where(parcel => parcel.item == item) else panic("the player holds it")
 }
 
-pub spec fn Errands.holds_for(self, item: Item, owner: Person) -> Bool {
-  any errand in @held { errand.item == item and errand.owner == owner }
+pub spec fn Parcels.holds_for(self, item: Item, owner: Person) -> Bool {
+  any parcel in @held { parcel.item == item and parcel.owner == owner }
 }
 
-pub fn Errands.has_room(self) -> Bool {
+pub fn Parcels.has_room(self) -> Bool {
   // The player is never stuck with nothing to send and nothing to be given.
   claim result or @held.size > 0 or @are_done()
 
@@ -82,7 +82,7 @@ pub fn Errands.has_room(self) -> Bool {
 }
 
 // Hands the player a new parcel, and returns what its sender writes about it.
-pub fn Errands.begin(
+pub fn Parcels.begin(
   edit self,
   today: Street,
   day: Int,
@@ -96,14 +96,14 @@ pub fn Errands.begin(
     and added.is_fresh(today, day, owner)
 
   item = @still_lent.pop() else panic("there's room only while something is still lent")
-  address = directions.describe(today, owner, edit rng)
-  @held.push(Errand { item, owner, address, day })
-  "I enclose the {item.name} that belongs to [{address}]. {item.excuse} Would you send it on?"
+  tag = directions.describe(today, owner, edit rng)
+  @held.push(Parcel { item, owner, tag, day })
+  "I enclose the {item.name} that belongs to [{tag}]. {item.excuse} Would you send it on?"
 }
 
-// A parcel has been delivered. Its owner keeps it, and anyone else sends it back with fresh
-// directions. Returns what the recipient writes about it.
-pub fn Errands.receive(
+// A parcel has been delivered. Its owner keeps it, and anyone else sends it back with a fresh
+// tag. Returns what the recipient writes about it.
+pub fn Parcels.receive(
   edit self,
   today: Street,
   day: Int,
@@ -116,7 +116,7 @@ pub fn Errands.receive(
   // Nobody keeps a parcel that isn't theirs.
   claim @returned == old @returned
     or (@returned == old @returned + [item]
-      and (old @held).any(errand => errand.item == item and errand.owner == recipient))
+      and (old @held).any(parcel => parcel.item == item and parcel.owner == recipient))
 
   // Its owner does keep it, and from anyone else it comes back, still for the same owner.
   claim every sent in old @held {
@@ -132,7 +132,7 @@ pub fn Errands.receive(
 
   claim @still_lent == old @still_lent
 
-  at = @held.find_where(errand => errand.item == item) else panic("the player holds it")
+  at = @held.find_where(parcel => parcel.item == item) else panic("the player holds it")
   owner = @held[at].owner
   if owner == recipient {
     _ = @held.remove(at)
@@ -140,20 +140,20 @@ pub fn Errands.receive(
     return "My {item.name}! {item.thanks} Thank you."
   }
 
-  address = directions.describe(today, owner, edit rng)
-  @held[at] = Errand { item, owner, address, day }
+  tag = directions.describe(today, owner, edit rng)
+  @held[at] = Parcel { item, owner, tag, day }
   @wrong_doors += 1
-  "This {item.name} isn't mine, so I'm sending it back. It belongs to [{address}]."
+  "This {item.name} isn't mine, so I'm sending it back. It belongs to [{tag}]."
 }
 
-pub fn Errands.tally(self) -> Text { "Parcels sent home: {@returned.size} of {Item.all.size}." }
+pub fn Parcels.tally(self) -> Text { "Parcels sent home: {@returned.size} of {Item.all.size}." }
 
 // The list that goes under the tally.
-pub fn Errands.lines(self) -> List<Text> {
+pub fn Parcels.lines(self) -> List<Text> {
   var lines = List<Text>()
-  for errand in @held {
+  for parcel in @held {
     lines += view.wrap(
-      "The {errand.item.name} is for [{errand.address}], as of day {errand.day}.",
+      "The {parcel.item.name} is for [{parcel.tag}], as of day {parcel.day}.",
       margin: "  ",
     )
   }
