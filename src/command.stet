@@ -4,9 +4,9 @@ import ./address
 
 pub type Command =
   | nothing
-  | write(directions: Text, message: Text)
+  | write(typed: Text, message: Text)
   | reply(name: Text, message: Text)
-  | send(item: Text, directions: Text, message: Text)
+  | send(item: Text, typed: Text, message: Text)
   | advice(item: Text, message: Text)  // The ordinary game takes it as any other line.
   | parcels
   | book

@@ -13,7 +13,7 @@ import ./help
 import ./night
 import ./post { Delivery, Letter, Round }
 import ./postman
-import ./reply { Reply }
+import ./reply { Reply, compose }
 import ./street { Person, Street }
 import ./view
 import ./vocabulary
@@ -82,8 +82,8 @@ pub fn Game.respond(edit self, request: Command) -> List<Text> {
   // A parcel's `typed` is the address on the line that sent it, and `answers` counts those since.
   claim every letter: Letter {
     if letter.item is not none and @has_taken(letter) and not (old self).has_taken(letter) {
-      if request is :send(_, directions, _) {
-        letter.typed == directions and letter.answers == 0
+      if request is :send(_, typed, _) {
+        letter.typed == typed and letter.answers == 0
       } else {
         (old @round.query) is some(open)
           and letter.item == open.letter.item
@@ -103,9 +103,9 @@ pub fn Game.respond(edit self, request: Command) -> List<Text> {
   claim @has_kept_accounts(old self, request, result)
   claim @has_noted_advice(old self, request)
   claim every parcel in old @parcels.held {
-    if request is :send(name, directions, _)
+    if request is :send(name, typed, _)
         and name == parcel.item.name
-        and (old self).is_sure_to_reach(parcel, directions) {
+        and (old self).is_sure_to_reach(parcel, typed) {
       @has_sent_home(parcel)
     }
   }
@@ -113,9 +113,9 @@ pub fn Game.respond(edit self, request: Command) -> List<Text> {
   delivered_before = @round.deliveries.size
   var lines: List<Text> = match request {
     :nothing => []
-    :write(directions, message) => @write(directions, message)
+    :write(typed, message) => @write(typed, message)
     :reply(name, message) => @reply_to(name, message)
-    :send(item, directions, message) => @send(item, directions, message)
+    :send(item, typed, message) => @send(item, typed, message)
     :advice(item, _) if @rules.has_advice() => @advise(item)
     :advice(item, message) => @answer_or_write("advice {item}", message)
     :parcels => @list_parcels()

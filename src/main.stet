@@ -18,10 +18,10 @@ Options is cli.Cli { seed as "--seed N" }
 fn play(seed: u32, is_hard: Bool) {
   way = if is_hard { ", the hard way. Read 'help' before you send a parcel" } else { "" }
   Console.print("{help.welcome}\nThis is village {seed}{way}.\n")
-  var village = Game(seed, is_hard), input = io.stdin()
+  var game = Game(seed, is_hard), input = io.stdin()
   while input.read_line() is some(line) {
     request = command.parse(line.utf8_lossy())
-    response = village.respond(request)
+    response = game.respond(request)
     if not response.is_empty() { Console.print("\n{response.join("\n")}\n") }
     if request is :quit { break }
   }

@@ -8,10 +8,13 @@ import ./street { Person, Street }
 pub data Letter {
   address: Address,
   message: Text = "",
-  item: Item? = none,  // What's inside, if it's a parcel.
+  item: Item? = none,             // What's inside, if it's a parcel.
   used_to_reach: Person? = none,  // Whom the player knows this address by. The postman ignores it.
-  typed: Text = "",  // The address as the player typed it, before he wrote any answers on it.
-  answers: Int = 0,  // How many he has written on it.
+  // The player's words for the address, before the postman wrote any answers on it. They've already
+  // been split and put in lower case, and are joined by spaces. A `reply` leaves this empty, since
+  // its address is copied from the book.
+  typed: Text = "",
+  answers: Int = 0,  // How many answers he has written on it.
 }
 
 pub data Delivery { letter: Letter, recipient: Person }
@@ -102,13 +105,13 @@ pub fn Round.withdraw(edit self) {
 }
 
 // Returns the letter with this answer written on it, if it's one of those that he offered.
-pub fn Query.answered(self, reply: Str) -> Letter? {
+pub fn Query.answered(self, answer: Str) -> Letter? {
   claim if result is some(amended) {
     any choice in @questions[0].choices {
       amended == Letter { ..@letter, address: choice.address, answers: @letter.answers + 1 }
     }
   }
 
-  choice = try @questions[0].choice_named(reply)
+  choice = try @questions[0].choice_named(answer)
   Letter { ..@letter, address: choice.address, answers: @letter.answers + 1 }
 }

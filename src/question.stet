@@ -200,9 +200,9 @@ pub fn Question.text(self) -> Text {
   "{@subject.wording()}: {labels[..labels.size - 1].join(", ")} or {labels[labels.size - 1]}?"
 }
 
-// Returns the choice that a reply names. Every word counts, so "not the red one" names none.
-pub fn Question.choice_named(self, reply: Str) -> Choice? {
-  [word] = address.split_words(reply).filter(each => {
+// Returns the choice that an answer names. Every word counts, so "not the red one" names none.
+pub fn Question.choice_named(self, answer: Str) -> Choice? {
+  [word] = address.split_words(answer).filter(each => {
     not vocabulary.is_article(each)
       and each is not "one" | "with" | "on"
       and each != @subject.noun()

@@ -56,17 +56,17 @@ test "there's still a question when the envelope is full" {
 
 test "an answer is written on the envelope" {
   terrier = first_question("the house opposite the terrier")
-  for reply in ["white", "the white one", "The white terrier.", "with the white one"] {
-    expect terrier.choice_named(reply)?.address.text == "the house opposite the white terrier"
+  for answer in ["white", "the white one", "The white terrier.", "with the white one"] {
+    expect terrier.choice_named(answer)?.address.text == "the house opposite the white terrier"
   }
 
-  for reply in ["", "brown", "not the white one", "black or white"] {
-    expect terrier.choice_named(reply) is none
+  for answer in ["", "brown", "not the white one", "black or white"] {
+    expect terrier.choice_named(answer) is none
   }
 
   own_dog = ask_about(address.read("the widow"), :own_dog)
-  for reply in ["none", "no", "no dog"] {
-    expect own_dog.choice_named(reply)?.address.text == "the widow, without a dog"
+  for answer in ["none", "no", "no dog"] {
+    expect own_dog.choice_named(answer)?.address.text == "the widow, without a dog"
   }
 
   expect first_question("the widow").choice_named("blue door")?.address.text

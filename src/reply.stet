@@ -10,7 +10,7 @@ import ./voice
 // `signature` is the writer's description of themselves.
 pub data Reply { writer: Person, day: Int, paragraphs: List<Text>, signature: Text }
 
-// Answers all the letters that someone got today. `known` is who has written to the player before.
+// One reply to all the letters that someone got today. `known` is who has written before.
 pub fn compose(
   today: Street,
   day: Int,

@@ -73,10 +73,10 @@ test "people write of their own dogs, and send parcels only to other houses" (se
   lane = sample.lane()
   for writer in lane.people {
     var parcels = Parcels(edit rng)
-    answer = compose(lane, 1, writer, [letter("")], lane.people, edit parcels, edit rng)
+    reply = compose(lane, 1, writer, [letter("")], lane.people, edit parcels, edit rng)
     expect parcels.held[0].owner.home != writer.home
 
-    own_news = answer.paragraphs[1].cut('[').0
+    own_news = reply.paragraphs[1].cut('[').0
     for dog in lane.dogs {
       if own_news.contains(dog.text()) { expect dog.home == writer.home }
     }
@@ -89,8 +89,8 @@ fn from_edith(seed: u32, last_signature: Text?) -> (Reply, Int) {
   var parcels = Parcels(edit rng)
   lane = sample.lane()
   edith = lane.people[5]
-  answer = compose(lane, 2, edith, [letter("")], [edith], edit parcels, edit rng, last_signature)
-  (answer, rng.below(1_000_000))
+  reply = compose(lane, 2, edith, [letter("")], [edith], edit parcels, edit rng, last_signature)
+  (reply, rng.below(1_000_000))
 }
 
 test "a signature that still fits is kept, and changes neither the letter nor later draws" (

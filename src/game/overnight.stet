@@ -18,7 +18,7 @@ fn Game.sleep(edit self) -> List<Text> {
   @rules.start_day()
 
   lines += ["=== Day {@day()} ===", ""]
-  for each in replies { lines += each.lines() + [""] }
+  for reply in replies { lines += reply.lines() + [""] }
   lines += postman.says("News from last night. {change.news(yesterday, edit @rng)}")
   if not @parcels.held.is_empty() { lines += [""] + @list_parcels() }
   if @parcels.are_done() and not were_done { lines += [""] + @ending() }
@@ -28,20 +28,20 @@ fn Game.sleep(edit self) -> List<Text> {
 // Everyone who got a letter today writes one reply, before the street changes.
 fn Game.collect_replies(edit self) -> List<Reply> {
   claim every person: Person {
-    result.count(answer => answer.writer == person)
+    result.count(reply => reply.writer == person)
       == if @round.deliveries.any(delivery => delivery.recipient == person) { 1 } else { 0 }
   }
 
-  claim every answer in result {
-    answer.day == @past.size + 1 and picks_out(@round.today, answer.signature, answer.writer)
+  claim every reply in result {
+    reply.day == @past.size + 1 and picks_out(@round.today, reply.signature, reply.writer)
   }
 
-  claim every answer in result { sticks_to_signature(answer, old @book, @round.today) }
+  claim every reply in result { sticks_to_signature(reply, old @book, @round.today) }
 
   // Each reply goes in the book, and the entries of those who didn't write stay as they were.
-  claim every answer in result { is_recorded(answer, @book) }
+  claim every reply in result { is_recorded(reply, @book) }
   claim every person: Person {
-    if not result.any(answer => answer.writer == person) {
+    if not result.any(reply => reply.writer == person) {
       @book.entry_for(person) == (old @book).entry_for(person)
     }
   }
@@ -53,14 +53,14 @@ fn Game.collect_replies(edit self) -> List<Reply> {
   bundles = @round.deliveries.group_by(delivery => delivery.recipient)
   for writer, deliveries in bundles {
     invariant every person: Person {
-      replies.count(answer => answer.writer == person)
+      replies.count(reply => reply.writer == person)
         == if bundles.has(person) and not _rest.has(person) { 1 } else { 0 }
     }
 
     invariant every item: Item {
       every owner: Person {
         if (old @parcels).holds_for(item, owner) {
-          if replies.any(answer => answer.writer == owner) and any each in @round.deliveries {
+          if replies.any(reply => reply.writer == owner) and any each in @round.deliveries {
             each.recipient == owner and each.letter.item == item
           } {
             @parcels.returned.has(item)
@@ -77,10 +77,10 @@ fn Game.collect_replies(edit self) -> List<Reply> {
       }
     }
 
-    invariant every answer in replies { sticks_to_signature(answer, old @book, @round.today) }
+    invariant every reply in replies { sticks_to_signature(reply, old @book, @round.today) }
 
     letters = deliveries.map(delivery => delivery.letter)
-    answer = reply.compose(
+    reply = compose(
       @round.today,
       @day(),
       writer,
@@ -90,10 +90,10 @@ fn Game.collect_replies(edit self) -> List<Reply> {
       edit @rng,
       @book.signature_of(writer),
     )
-    signed = address.read(answer.signature) catch _ { panic("a signature can always be read") }
+    signed = address.read(reply.signature) catch _ { panic("a signature can always be read") }
     for letter in letters { @book.remember(letter.address, writer) }
     @book.record(Entry { person: writer, day: @day(), signed, used: letters[0].address })
-    replies.push(answer)
+    replies.push(reply)
   }
 
   replies

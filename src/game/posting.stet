@@ -4,11 +4,11 @@ part of game
 // Why nothing was handed over, as the lines to print.
 type Refusal { lines: List<Text> }
 
-fn Game.write(edit self, directions: Str, message: Str) -> List<Text> {
+fn Game.write(edit self, typed: Str, message: Str) -> List<Text> {
   claim adds_one_at_most(old @round.deliveries, @round.deliveries)
   claim every letter: Letter {
     if @has_taken(letter) and not (old self).has_taken(letter) {
-      letter.item is none and letter.typed == directions and letter.answers == 0
+      letter.item is none and letter.typed == typed and letter.answers == 0
     }
   }
 
@@ -17,7 +17,7 @@ fn Game.write(edit self, directions: Str, message: Str) -> List<Text> {
   }
 
   @round.withdraw()
-  letter = @letter_to(directions, message) catch refusal { return refusal.lines }
+  letter = @letter_to(typed, message) catch refusal { return refusal.lines }
   @hand_over(letter)
 }
 
@@ -29,13 +29,13 @@ fn Game.reply_to(edit self, name: Str, message: Str) -> List<Text> {
     + @hand_over(Letter { address: entry.signed, message, used_to_reach: entry.person })
 }
 
-fn Game.send(edit self, item_name: Str, directions: Str, message: Str) -> List<Text> {
+fn Game.send(edit self, item_name: Str, typed: Str, message: Str) -> List<Text> {
   claim adds_one_at_most(old @round.deliveries, @round.deliveries)
   claim every letter: Letter {
     if @has_taken(letter) and not (old self).has_taken(letter) {
       letter.item is some(item)
         and item.name == item_name
-        and letter.typed == directions
+        and letter.typed == typed
         and letter.answers == 0
     }
   }
@@ -46,15 +46,15 @@ fn Game.send(edit self, item_name: Str, directions: Str, message: Str) -> List<T
 
   claim if (old self).keeps_to_own_words() { @keeps_to_own_words() }
   claim every parcel in old @parcels.held {
-    if parcel.item.name == item_name and (old self).is_sure_to_reach(parcel, directions) {
+    if parcel.item.name == item_name and (old self).is_sure_to_reach(parcel, typed) {
       @has_sent_home(parcel)
     }
   }
 
   @round.withdraw()
   parcel = @parcel_in_hand(item_name) catch refusal { return refusal.lines }
-  letter = @letter_to(directions, message, parcel.item) catch refusal { return refusal.lines }
-  if @rules.objection(parcel, directions) is some(speech) { return postman.says(speech) }
+  letter = @letter_to(typed, message, parcel.item) catch refusal { return refusal.lines }
+  if @rules.objection(parcel, typed) is some(speech) { return postman.says(speech) }
   @hand_over(letter)
 }
 
@@ -85,9 +85,9 @@ fn Game.parcel_in_hand(self, item_name: Str) -> Parcel {
 }
 
 // Makes up a letter, if he can read its address.
-fn Game.letter_to(self, directions: Str, message: Str, item: Item? = none) -> Letter {
+fn Game.letter_to(self, typed: Str, message: Str, item: Item? = none) -> Letter {
   claim if succeeds {
-    result.typed == directions
+    result.typed == typed
       and result.message == message
       and result.item == item
       and result.answers == 0
@@ -95,17 +95,17 @@ fn Game.letter_to(self, directions: Str, message: Str, item: Item? = none) -> Le
 
   // He reads the address just as `picks_out` does.
   claim every person: Person {
-    if picks_out(@round.today, directions, person) {
+    if picks_out(@round.today, typed, person) {
       succeeds and description.residents(@round.today, result.address.description) == [person]
     }
   }
 
-  envelope = address.read(directions) catch problem {
+  envelope = address.read(typed) catch problem {
     fail Refusal { lines: postman.says(postman.complaint(problem)) }
   }
 
   used_to_reach = @book.last_reached(envelope)
-  Letter { address: envelope, message, item, used_to_reach, typed: directions }
+  Letter { address: envelope, message, item, used_to_reach, typed }
 }
 
 // While a question is open, a stray answer mustn't go out as a new letter.

@@ -36,18 +36,18 @@ spec fn are_settled(before: Parcels, deliveries: [Delivery], after: Parcels) -> 
 }
 
 // A signature in the book is used again if it still picks out its writer.
-spec fn sticks_to_signature(answer: Reply, addresses: Book, today: Street) -> Bool {
-  if addresses.entry_for(answer.writer) is some(last)
-      and picks_out(today, last.signed.text, answer.writer) {
-    answer.signature == last.signed.text
+spec fn sticks_to_signature(reply: Reply, book: Book, today: Street) -> Bool {
+  if book.entry_for(reply.writer) is some(last)
+      and picks_out(today, last.signed.text, reply.writer) {
+    reply.signature == last.signed.text
   }
 }
 
 // The book has this reply's day, and its signature as the postman reads it.
-spec fn is_recorded(answer: Reply, addresses: Book) -> Bool {
-  signed = address.read(answer.signature) catch _ { return false }
-  addresses.entry_for(answer.writer) is some(entry)
-    and entry.person == answer.writer
-    and entry.day == answer.day
+spec fn is_recorded(reply: Reply, book: Book) -> Bool {
+  signed = address.read(reply.signature) catch _ { return false }
+  book.entry_for(reply.writer) is some(entry)
+    and entry.person == reply.writer
+    and entry.day == reply.day
     and entry.signed == signed
 }
