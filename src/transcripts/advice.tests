@@ -1,6 +1,72 @@
 // The postman's advice in the hard game.
 import ../game { Game }
-import ../transcripts { expect_whole_game }
+import ../play { expect_transcript, second_day }
+
+test "two parcels go as advised, though the first one empties the purse" {
+  transcript = """
+    > advice ladder
+    Postman: "Try [the youngest person with the yellow door]."
+    Advice: 5p. Purse: 7p.
+    > advice umbrella
+    Postman: "Try [the man past the white pug]."
+    Advice: 5p. Purse: 2p.
+    > send ladder to the youngest person with the yellow door
+    Postman: "Exactly one person fits. Delivered."
+    Postage: 5p. Purse: -3p.
+    > send umbrella to the beekeeper with the purple door
+    Postman: "Not 'beekeeper', not on this parcel. Use your own words."
+    > send umbrella to the man past the white pug
+    Postman: "One, and only one. Delivered."
+    Postage: 4p. Purse: -7p.
+    """
+
+  expect_transcript(second_day(is_hard: true), transcript)
+}
+
+test "advice covers no other parcel, and no other day" {
+  transcript = """
+    > advice ladder
+    Postman: "Try [the youngest person with the yellow door]."
+    Advice: 5p. Purse: 7p.
+    > send ladder to the oldest man before the house opposite the house with the brown terrier, on the west side, not opposite a spaniel
+    Postman: "Exactly one person fits. Delivered."
+    Postage: 15p. Purse: -8p.
+    > send umbrella to the man past the white pug
+    Postman: "Your purse is empty, and I don't give credit."
+    > sleep
+    === Day 3 ===
+
+      .--- written on the evening of day 2
+      | Dear stranger, to be described so exactly! I had to sit down.
+      |
+      | This ladder isn't mine, so I'm sending it back. It belongs to
+      | [the woman before the black terrier].
+      |
+      | The bees swarmed into the church, and stayed for the sermon. I nearly
+      | married [the widow with the quietest poodle], but the proposal went to the
+      | wrong dog.
+      |
+      | Ever your devoted servant, Silas Bream
+      | [the man before the black terrier]
+      '---
+
+    Postman: "News from last night. The black poodle has left
+    [the fiddler with the red door] and moved in with
+    [the woman before the loudest pug]. Nobody was consulted. And
+    [the doctor before the fiddler before the spaniel] has painted the door
+    yellow. It was blue."
+
+    Parcels sent home: 0 of 7. Purse: -2p.
+      The ladder is for [the woman before the black terrier], as of day 2.
+      The umbrella is for [the beekeeper with the purple door], as of day 1.
+    > advice ladder
+    Postman: "Advice is 5p, and you'd have nothing left for postage."
+    > send ladder to the youngest person
+    Postman: "Your purse is empty, and I don't give credit."
+    """
+
+  expect_transcript(second_day(is_hard: true), transcript)
+}
 
 test "help gives the hard game's rules, and his last resort counts from the church" {
   transcript = """
@@ -122,5 +188,5 @@ test "help gives the hard game's rules, and his last resort counts from the chur
       The teapot is for [the woman opposite the pug], as of day 2.
     """
 
-  expect_whole_game(Game(287, is_hard: true), transcript)
+  expect_transcript(Game(287, is_hard: true), transcript)
 }

@@ -1,6 +1,6 @@
 // The commands that only show something, and lines that are easily misread.
 import ../game { Game }
-import ../transcripts { expect_whole_game }
+import ../play { expect_transcript }
 
 test "the map of today and of earlier days, and the lists before anyone has written" {
   transcript = """
@@ -127,7 +127,7 @@ test "the map of today and of earlier days, and the lists before anyone has writ
     You can look back at any day since day 1, as in 'look 1'. Today is day 2.
     """
 
-  expect_whole_game(Game(1), transcript)
+  expect_transcript(Game(1), transcript)
 }
 
 test "help and words" {
@@ -182,5 +182,54 @@ test "help and words" {
     except in 'one door past' and 'one door before'.
     """
 
-  expect_whole_game(Game(1), transcript)
+  expect_transcript(Game(1), transcript)
+}
+
+test "'send the letter' posts one, and there's no day -1 to look at" {
+  transcript = """
+    > send the letter to the oldest person: Tea?
+    Postman: "Exactly one person fits. Delivered."
+    > sleep
+    === Day 2 ===
+
+      .--- written on the evening of day 1
+      | Letter received. So you're the new one. Re "Tea?": noted.
+      |
+      | I've been in black for so long that I've lost the cat in the wardrobe. If
+      | you write to [the man opposite the spaniel], don't say that I asked after
+      | him.
+      |
+      | I enclose the ladder that belongs to
+      | [the gardener opposite the black pug]. I borrowed it for ten minutes, six
+      | years ago. Would you send it on?
+      |
+      | Yours, Greta Mossop
+      | [the woman past the spaniel]
+      '---
+
+    Postman: "News from last night. The white spaniel has left
+    [the sailor past the red door past the brown terrier] and moved in with
+    [the doctor before a purple door]. I'm told that it's about the sofa. And
+    [the doctor before the house with the loudest poodle] has painted the door
+    yellow. It was blue."
+
+    Parcels sent home: 0 of 7.
+      The ladder is for [the gardener opposite the black pug], as of day 1.
+    > sleep
+    === Day 3 ===
+
+    Postman: "News from last night. The white spaniel has left
+    [the man opposite the blue door] and moved in with
+    [the woman past a yellow door]. There was talk of sausages. And
+    [the man past the loudest pug] has painted the door green. It was purple."
+
+    Parcels sent home: 0 of 7.
+      The ladder is for [the gardener opposite the black pug], as of day 1.
+    > look -1
+    You can look back at any day since day 1, as in 'look 1'. Today is day 3.
+    > look day -2
+    You can look back at any day since day 1, as in 'look 1'. Today is day 3.
+    """
+
+  expect_transcript(Game(1), transcript)
 }

@@ -1,6 +1,6 @@
 // Games that are played to the end, and the hard game's rating.
 import ../game { Game }
-import ../transcripts { expect_whole_game }
+import ../play { expect_transcript }
 
 test "the ordinary ending counts days, wrong doors and neighbors, and comes once" {
   transcript = """
@@ -248,5 +248,5 @@ test "the ordinary ending counts days, wrong doors and neighbors, and comes once
     green."
     """
 
-  expect_whole_game(Game(5), transcript)
+  expect_transcript(Game(5), transcript)
 }

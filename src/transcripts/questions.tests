@@ -1,6 +1,6 @@
 // The postman's questions, and what he makes of the lines that follow them.
 import ../game { Game }
-import ../transcripts { expect_whole_game }
+import ../play { expect_transcript }
 
 test "his last question is a guess, and after that he gives the letter back" {
   transcript = """
@@ -69,5 +69,51 @@ test "his last question is a guess, and after that he gives the letter back" {
     That isn't a command. Try 'to ADDRESS', 'send ITEM to ADDRESS' or 'help'.
     """
 
-  expect_whole_game(Game(1), transcript)
+  expect_transcript(Game(1), transcript)
+}
+
+test "'wait' and 'z' aren't commands, and 'Wait!' leaves his question open" {
+  transcript = """
+    > wait
+    That isn't a command. Try 'to ADDRESS', 'send ITEM to ADDRESS' or 'help'.
+    > z
+    That isn't a command. Try 'to ADDRESS', 'send ITEM to ADDRESS' or 'help'.
+    > to the house opposite the terrier: Hello!
+    Postman: "Hm. I count 4 people who fit. Which terrier: black, white or brown?"
+    > Wait!
+    Postman: "That isn't one of the answers. You may also say 'dunno' or 'never
+    mind'. I count 4 people who fit. Which terrier: black, white or brown?"
+    > black
+    Postman: "Then I'll make it: the house opposite the black terrier."
+    Postman: "Exactly one person fits. Delivered."
+    > sleep
+    === Day 2 ===
+
+      .--- written on the evening of day 1
+      | How lovely, a new neighbor! I read your envelope out to the kettle. You
+      | wrote "Hello!" and I've been smiling about it all day.
+      |
+      | I've prescribed the whole lane a brisk walk, in opposite directions. If
+      | you write to [the man opposite the spaniel], don't say that I asked after
+      | him.
+      |
+      | I enclose the ladder that belongs to
+      | [the gardener opposite the black pug]. I borrowed it for ten minutes, six
+      | years ago. Would you send it on?
+      |
+      | With love, Wilf Jessop
+      | [the doctor opposite the black terrier]
+      '---
+
+    Postman: "News from last night. The black terrier has left
+    [the woman before a yellow door] and moved in with
+    [the baker before the house with the white pug]. Both parties say that it's
+    for the best. And [the widow before the fiddler opposite the white poodle] has
+    painted the door blue. It was green."
+
+    Parcels sent home: 0 of 7.
+      The ladder is for [the gardener opposite the black pug], as of day 1.
+    """
+
+  expect_transcript(Game(1), transcript)
 }
