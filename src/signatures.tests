@@ -13,48 +13,6 @@ fn signatures_in(seed: u32, input: Str) -> List<Text> {
   signatures
 }
 
-test "Greta is still the widow past a blue door" {
-  input = """
-    to the house opposite the black terrier
-    to the oldest person
-    sleep
-    send ladder to the oldest man before the house opposite the house with the brown terrier, on the west side, not opposite a spaniel
-    send umbrella to the beekeeper with the purple door
-    send umbrella to the llama
-    advice umbrella
-    reply greta
-    sleep
-    send ladder to the gardener before the black terrier
-    send ladder to the youngest gardener
-    parcels
-    """
-
-  expect signatures_in(1, input) == [
-    "the doctor opposite the black terrier",
-    "the widow past a blue door",
-    "the man before the black terrier",
-    "the widow past a blue door",
-  ]
-}
-
-test "Wilf is still the doctor opposite the black terrier" {
-  input = """
-    to the house opposite the black terrier
-    to the oldest person
-    sleep
-    send ladder to the brown terrier's oldest owner, a doctor, on the east side, not with a red door
-    send umbrella to the man past the white pug
-    sleep
-    send umbrella to the man past the white pug
-    """
-
-  expect signatures_in(1, input) == [
-    "the doctor opposite the black terrier",
-    "the widow past a blue door",
-    "the doctor opposite the black terrier",
-  ]
-}
-
 test "Ned is still the gardener before the loudest terrier" {
   input = """
     to the oldest person

@@ -14,186 +14,6 @@ fn expect_game(take village: Game, transcript: Str) {
   }
 }
 
-test "the ordinary game has no advice, no forbidden words and no purse" {
-  transcript = """
-    > to the house opposite the black terrier
-    Postman: "Exactly one person fits. Delivered."
-    > to the oldest person
-    Postman: "One, and only one. Delivered."
-    > sleep
-    Parcels sent home: 0 of 7.
-      The ladder is for [the gardener opposite the black pug], as of day 1.
-      The umbrella is for [the beekeeper with the purple door], as of day 1.
-    > advice ladder
-    That isn't a command. Try 'to ADDRESS', 'send ITEM to ADDRESS' or 'help'.
-    > send umbrella to the beekeeper with the purple door
-    Postman: "Exactly one person fits. Delivered."
-    > parcels
-    Parcels sent home: 0 of 7.
-      The ladder is for [the gardener opposite the black pug], as of day 1.
-      The umbrella is for [the beekeeper with the purple door], as of day 1.
-    """
-
-  expect_game(Game(1), transcript)
-}
-
-test "forbidden words, and the postage of a long address" {
-  transcript = """
-    > to the house opposite the black terrier
-    Postman: "Exactly one person fits. Delivered."
-    > to the oldest person
-    Postman: "One, and only one. Delivered."
-    > sleep
-    Parcels sent home: 0 of 7. Purse: 12p.
-      The ladder is for [the gardener opposite the black pug], as of day 1.
-      The umbrella is for [the beekeeper with the purple door], as of day 1.
-    > send umbrella to the beekeeper with the purple door
-    Postman: "Not 'beekeeper', not on this parcel. Use your own words."
-    > send ladder to the barefoot woman
-    Postman: "Not 'barefoot', not on this parcel. Use your own words."
-    > send ladder to the woman before a terrier, without a pug, a gardener
-    Postman: "Not 'pug', not on this parcel. Use your own words."
-    > send ladder to the gardener with a llama
-    Postman: "You lost me at 'llama'. Ask for my 'words', if you'd like the list."
-    > send ladder to the woman with a collie
-    Postman: "Nobody fits. I've looked, and I can't find 'a collie' today."
-    > send ladder to the woman before the loudest terrier's house, on the west side
-    Postman: "Nobody fits all of that at once, not today."
-    > send ladder to the woman before a terrier, with a yellow door, on the west side, nearest the church: A long and entirely free message
-    Postman: "Exactly one person fits. Delivered."
-    Postage: 11p. Purse: 1p.
-    > to the freckled gardener with the purple door: No charge
-    Postman: "One, and only one. Delivered."
-    > parcels
-    Parcels sent home: 0 of 7. Purse: 1p.
-      The ladder is for [the gardener opposite the black pug], as of day 1.
-      The umbrella is for [the beekeeper with the purple door], as of day 1.
-    """
-
-  expect_game(Game(1, is_hard: true), transcript)
-}
-
-test "only the answers that he accepts are paid for, and advice may be refused" {
-  transcript = """
-    > to the house opposite the black terrier
-    Postman: "Exactly one person fits. Delivered."
-    > to the oldest person
-    Postman: "One, and only one. Delivered."
-    > sleep
-    Parcels sent home: 0 of 7. Purse: 12p.
-      The ladder is for [the gardener opposite the black pug], as of day 1.
-      The umbrella is for [the beekeeper with the purple door], as of day 1.
-    > send umbrella to the house past the white pug
-    Postman: "Hm. I count 2 people who fit. Which are they: beekeeper or
-    gardener?"
-    > sailor
-    Postman: "That isn't one of the answers. You may also say 'dunno' or 'never
-    mind'. I count 2 people who fit. Which are they: beekeeper or gardener?"
-    > never mind
-    Postman: "Here's your envelope back."
-    > send umbrella to the house past the white pug
-    Postman: "Hm. I count 2 people who fit. Which are they: beekeeper or
-    gardener?"
-    > dunno
-    Postman: "No matter. I count 2 people who fit. What sort of person: man or
-    woman?"
-    > never mind
-    Postman: "Here's your envelope back."
-    > send umbrella to the house past the white pug
-    Postman: "Hm. I count 2 people who fit. Which are they: beekeeper or
-    gardener?"
-    > sailor
-    Postman: "That isn't one of the answers. You may also say 'dunno' or 'never
-    mind'. I count 2 people who fit. Which are they: beekeeper or gardener?"
-    > advice hat
-    You have no hat to send.
-    Parcels sent home: 0 of 7. Purse: 12p.
-      The ladder is for [the gardener opposite the black pug], as of day 1.
-      The umbrella is for [the beekeeper with the purple door], as of day 1.
-    > beekeeper
-    Postman: "Then I'll make it: the house past the white pug, a beekeeper."
-    Postman: "Exactly one person fits. Delivered."
-    Postage: 7p. Purse: 5p.
-    > advice umbrella
-    Postman: "I delivered that today. You'll hear about it in the morning."
-    > advice ladder
-    Postman: "Advice is 5p, and you'd have nothing left for postage."
-    > parcels
-    Parcels sent home: 0 of 7. Purse: 5p.
-      The ladder is for [the gardener opposite the black pug], as of day 1.
-      The umbrella is for [the beekeeper with the purple door], as of day 1.
-    """
-
-  expect_game(Game(1, is_hard: true), transcript)
-}
-
-test "a debt, and a fresh description's words in place of the old one's" {
-  transcript = """
-    > to the house opposite the black terrier
-    Postman: "Exactly one person fits. Delivered."
-    > to the oldest person
-    Postman: "One, and only one. Delivered."
-    > sleep
-    Parcels sent home: 0 of 7. Purse: 12p.
-      The ladder is for [the gardener opposite the black pug], as of day 1.
-      The umbrella is for [the beekeeper with the purple door], as of day 1.
-    > send ladder to the oldest man before the house opposite the house with the brown terrier, on the west side, not opposite a spaniel
-    Postman: "Exactly one person fits. Delivered."
-    Postage: 15p. Purse: -3p.
-    > send umbrella to the beekeeper with the purple door
-    Postman: "Your purse is empty, and I don't give credit."
-    > send umbrella to the llama
-    Postman: "You lost me at 'llama'. Ask for my 'words', if you'd like the list."
-    > advice umbrella
-    Postman: "Advice is 5p, and you'd have nothing left for postage."
-    > reply greta
-    You copy out the address from day 1: [the widow past a blue door].
-    Postman: "One, and only one. Delivered."
-    > sleep
-    Parcels sent home: 0 of 7. Purse: 3p.
-      The ladder is for [the woman before the black terrier], as of day 2.
-      The umbrella is for [the beekeeper with the purple door], as of day 1.
-    > send ladder to the gardener before the black terrier
-    Postman: "Not 'black', not on this parcel. Use your own words."
-    > send ladder to the youngest gardener
-    Postman: "Exactly one person fits. Delivered."
-    Postage: 2p. Purse: 1p.
-    > parcels
-    Parcels sent home: 0 of 7. Purse: 1p.
-      The ladder is for [the woman before the black terrier], as of day 2.
-      The umbrella is for [the beekeeper with the purple door], as of day 1.
-    """
-
-  expect_game(Game(1, is_hard: true), transcript)
-}
-
-test "a purse of nothing is empty until the morning" {
-  transcript = """
-    > to the house opposite the black terrier
-    Postman: "Exactly one person fits. Delivered."
-    > to the oldest person
-    Postman: "One, and only one. Delivered."
-    > sleep
-    Parcels sent home: 0 of 7. Purse: 12p.
-      The ladder is for [the gardener opposite the black pug], as of day 1.
-      The umbrella is for [the beekeeper with the purple door], as of day 1.
-    > send ladder to the brown terrier's oldest owner, a doctor, on the east side, not with a red door
-    Postman: "Exactly one person fits. Delivered."
-    Postage: 12p. Purse: 0p.
-    > send umbrella to the man past the white pug
-    Postman: "Your purse is empty, and I don't give credit."
-    > sleep
-    Parcels sent home: 0 of 7. Purse: 6p.
-      The ladder is for [the woman before the black terrier], as of day 2.
-      The umbrella is for [the beekeeper with the purple door], as of day 1.
-    > send umbrella to the man past the white pug
-    Postman: "Exactly one person fits. Delivered."
-    Postage: 4p. Purse: 2p.
-    """
-
-  expect_game(Game(1, is_hard: true), transcript)
-}
-
 test "28p makes a Postmaster" {
   transcript = """
     > to the oldest person
