@@ -1,10 +1,8 @@
+import ./play { enter, nth }
 import ./player
 import ./sample
 
 fn sample_game() -> Game { Game.on(sample.lane(), random.new(1)) }
-
-// Types a line, and returns the response without its line breaks.
-fn Game.enter(edit self, line: Str) -> Text { @respond(command.parse(line)).join(" ") }
 
 fn Game.recipients(self) -> Text {
   @round.deliveries.map(delivery => delivery.recipient.name.name).join(" ")
@@ -12,11 +10,11 @@ fn Game.recipients(self) -> Text {
 
 test "the postman delivers a letter, or says why he can't" {
   var game = sample_game()
-  expect game.enter("to the house past the spaniel: Hello").contains("Delivered")
-  expect game.enter("to the widow with the pug").contains("Nobody fits")
-  expect game.enter("to 12 High Street").contains("house number")
-  expect game.enter("to the spaniel").contains("a spaniel can't read")
-  expect game.enter("to").contains("blank envelope")
+  expect enter(edit game, "to the house past the spaniel: Hello").contains("Delivered")
+  expect enter(edit game, "to the widow with the pug").contains("Nobody fits")
+  expect enter(edit game, "to 12 High Street").contains("house number")
+  expect enter(edit game, "to the spaniel").contains("a spaniel can't read")
+  expect enter(edit game, "to").contains("blank envelope")
   expect game.recipients() == "edith"
 }
 
@@ -28,70 +26,71 @@ test "every example in the help can be read" {
 
 test "he asks until one resident is left, and the letter keeps its message" {
   var game = sample_game()
-  expect game.enter("the house with the terrier: Hush!")
+  expect enter(edit game, "the house with the terrier: Hush!")
     .ends_with("I count 3 people who fit. Which terrier: black or white?\"")
-  expect game.enter("the black one")
+  expect enter(edit game, "the black one")
     .ends_with("2 people who fit. Which are they: widow or sailor?\"")
   expect game.recipients() == ""
 
-  expect game.enter("the sailor").contains("the house with the black terrier, a sailor.")
+  expect enter(edit game, "the sailor").contains("the house with the black terrier, a sailor.")
   expect game.recipients() == "ned" and game.round.deliveries[0].letter.message == "Hush!"
 }
 
 test "a question outlasts a look and a stray answer, but not a new letter" {
   var game = sample_game()
-  _ = game.enter("to the house with the terrier")
-  _ = game.enter("look")
-  expect game.enter("the purple door").contains("isn't one of the answers")
-  expect game.enter("white").contains("Delivered")
+  _ = enter(edit game, "to the house with the terrier")
+  _ = enter(edit game, "look")
+  expect enter(edit game, "the purple door").contains("isn't one of the answers")
+  expect enter(edit game, "white").contains("Delivered")
 
-  _ = game.enter("to the house with the terrier")
-  expect game.enter("to the 3rd house").contains("house number")
-  expect game.enter("white").contains("isn't a command")
+  _ = enter(edit game, "to the house with the terrier")
+  expect enter(edit game, "to the 3rd house").contains("house number")
+  expect enter(edit game, "white").contains("isn't a command")
   expect game.recipients() == "ravi"
 }
 
 test "a line with a message isn't an answer, since the message would be lost" {
   var game = sample_game()
-  expect game.enter("the house before the spaniel: Tea?").contains("widow or sailor?")
-  said = game.enter("the widow: Gin?")
+  expect enter(edit game, "the house before the spaniel: Tea?").contains("widow or sailor?")
+  said = enter(edit game, "the widow: Gin?")
   expect game.recipients() == ""
   expect said.contains("needs its 'to'") and said.contains("widow or sailor?")
 
-  _ = game.enter("the widow")
+  _ = enter(edit game, "the widow")
   expect game.recipients() == "agnes" and game.round.deliveries[0].letter.message == "Tea?"
 }
 
 test "any new letter takes the old one back, even if it can't be sent" {
   var game = sample_game()
-  _ = game.enter("to the house with the terrier")
-  _ = game.enter(
-    each("to the pond", "to the widow with the pug", "reply Ida", "send hat to the widow")
+  _ = enter(edit game, "to the house with the terrier")
+  _ = enter(
+    edit game,
+    each("to the pond", "to the widow with the pug", "reply Ida", "send hat to the widow"),
   )
-  expect game.enter("white").contains("isn't a command")
+  expect enter(edit game, "white").contains("isn't a command")
   expect game.recipients() == ""
 }
 
 test "a full envelope still gets there, by guesses that he squeezes in" {
   var game = sample_game()
-  expect game.enter("to the widow" + " opposite the door".repeat(66))
+  expect enter(edit game, "to the widow" + " opposite the door".repeat(66))
     .contains("freckled widow: yes")
-  expect game.enter("no").contains("barefoot widow: yes")
-  expect game.enter("no").contains("Delivered")
-  expect game.enter("sleep").contains("Ida Crake")
+  expect enter(edit game, "no").contains("barefoot widow: yes")
+  expect enter(edit game, "no").contains("Delivered")
+  expect enter(edit game, "sleep").contains("Ida Crake")
 }
 
 test "the player may not know, or may give up" {
   var game = sample_game()
-  _ = game.enter("to the house before the spaniel")
-  expect game.enter("dunno").contains("man or woman")
-  expect game.enter("dunno").contains("yes or no")
-  expect game.enter("dunno").contains("envelope back")
-  expect game.enter("never mind").contains("didn't ask")
+  _ = enter(edit game, "to the house before the spaniel")
+  expect enter(edit game, "dunno").contains("man or woman")
+  expect enter(edit game, "dunno").contains("yes or no")
+  expect enter(edit game, "dunno").contains("envelope back")
+  expect enter(edit game, "never mind").contains("didn't ask")
 
-  _ = game.enter("to the house before the spaniel")
-  expect game.enter("never mind").contains("envelope back")
-  expect game.enter("widow").contains("isn't a command")
+  _ = enter(edit game, "to the house before the spaniel")
+  expect enter(edit game, "never mind").contains("envelope back")
+  expect enter(edit game, "widow").contains("isn't a command")
   expect game.recipients() == ""
 }
 
@@ -99,13 +98,13 @@ test "true answers bring a letter to anyone at all" (seed: u32, index: u8) {
   var game = Game(seed)
   today = game.round.today
   meant = today.people[Int(index) % today.people.size]
-  _ = game.enter("to the person")
+  _ = enter(edit game, "to the person")
   while game.round.query is some(open) {
     truth = open.questions[0].choices.first_where(choice => {
       description.residents(today, choice.address.description).has(meant)
     }) else panic("no answer is true")
 
-    _ = game.enter(copy truth.label)
+    _ = enter(edit game, copy truth.label)
   }
 
   expect game.round.deliveries.map(delivery => delivery.recipient) == [meant]
@@ -117,14 +116,14 @@ fn write_truthfully(seed: u32, index: u8, hesitations: u8) -> Text {
   var game = Game(seed)
   today = game.round.today
   meant = today.people[Int(index) % today.people.size]
-  var envelope = "the person", said = game.enter("to the person"), transcript = ""
+  var envelope = "the person", said = enter(edit game, "to the person"), transcript = ""
 
   // He has seven questions at first, and any of them may be the one that's answered.
-  for _ in 0..hesitations % 7 { said = game.enter("dunno") }
+  for _ in 0..hesitations % 7 { said = enter(edit game, "dunno") }
   while said.cut_text("people who fit. ").1 is some(asked) {
     transcript.add(said)
     answer = player.true_answers(today, meant, envelope, asked.cut(':').0)[0]
-    said = game.enter(answer)
+    said = enter(edit game, answer)
     amended = said.cut_text("Then I'll make it: ").1 else panic("he refused a true answer")
     envelope = amended.cut('.').0
   }
@@ -141,23 +140,23 @@ expect write_truthfully(6437, 0, 0).contains("Which collie")  // He may query hi
 
 test "the street changes overnight, and earlier days can be looked up" {
   var game = sample_game()
-  first_map = game.enter("look").cut(':').1.map(map => "{map}")
-  expect game.enter("sleep").starts_with("=== Day 2 ===")
-  expect game.enter("look").cut(':').1 != first_map
-  for line in ["look 1", "look yesterday"] { expect game.enter(line).cut(':').1 == first_map }
+  first_map = enter(edit game, "look").cut(':').1.map(map => "{map}")
+  expect enter(edit game, "sleep").starts_with("=== Day 2 ===")
+  expect enter(edit game, "look").cut(':').1 != first_map
+  for line in ["look 1", "look yesterday"] { expect enter(edit game, line).cut(':').1 == first_map }
   for line in ["look 0", "look 3", "look up", "look 99999999999999999999"] {
-    expect game.enter(line).ends_with("Today is day 2.")
+    expect enter(edit game, line).ends_with("Today is day 2.")
   }
 }
 
 test "look shows the very day that was typed, or else answers as it does for day 0" (far: Int) {
   var game = sample_game()
-  for _ in 0..2 { _ = game.enter("sleep") }
+  for _ in 0..2 { _ = enter(edit game, "sleep") }
 
-  no_such_day = game.enter("look 0")
+  no_such_day = enter(edit game, "look 0")
   for day in [far] + List.filled_by(9, i => i - 4) {
     for line in ["look {day}", "Look day {day}.", "map [{day}]", "l \"{day}\"", "look {day}: -1"] {
-      said = game.enter(line)
+      said = enter(edit game, line)
       if 1 <= day <= 3 {
         expect said.cut(':').0.ends_with(" day {day}")
       } else {
@@ -169,9 +168,9 @@ test "look shows the very day that was typed, or else answers as it does for day
 
 test "a question about yesterday's street can't be answered today" {
   var game = sample_game()
-  _ = game.enter("to the house with the terrier")
-  expect game.enter("sleep").contains("it can't go")
-  expect game.enter("white").contains("isn't a command")
+  _ = enter(edit game, "to the house with the terrier")
+  expect enter(edit game, "sleep").contains("it can't go")
+  expect enter(edit game, "white").contains("isn't a command")
 }
 
 test "recipients write back once, the next morning, and then appear on the map" {
@@ -182,15 +181,15 @@ test "recipients write back once, the next morning, and then appear on the map" 
     "the purple door",
     "the widow",
   ] {
-    _ = game.enter(line)
+    _ = enter(edit game, line)
   }
 
-  expect not game.enter("look").contains("Edith")
-  morning = game.enter("sleep")
+  expect not enter(edit game, "look").contains("Edith")
+  morning = enter(edit game, "sleep")
   expect morning.count("written on the evening of day 1") == 2
   expect morning.count("Edith Nettle") == 1 and morning.count("Hester Vane") == 1
-  expect game.enter("look").contains("Edith Nettle, fiddler, 29")
-  expect not game.enter("sleep").contains("written on")
+  expect enter(edit game, "look").contains("Edith Nettle, fiddler, 29")
+  expect not enter(edit game, "sleep").contains("written on")
 }
 
 test "each reply answers its own writer's letters, and knows whether they've met" {
@@ -200,10 +199,10 @@ test "each reply answers its own writer's letters, and knows whether they've met
     "to the purple door: Gin?",
     "to the barefoot widow: Jam?",
   ] {
-    _ = game.enter(line)
+    _ = enter(edit game, line)
   }
 
-  [cora, hester, _] = game.enter("sleep")
+  [cora, hester, _] = enter(edit game, "sleep")
       .replace("   | ", " ")
       .split_text("'---")
       .map(text => "{text}") else {
@@ -214,26 +213,26 @@ test "each reply answers its own writer's letters, and knows whether they've met
   expect cora.contains("\"Jam?\"") and not cora.contains("Tea?") and not cora.contains("Gin?")
   expect hester.contains("Hester Vane") and hester.contains("\"Gin?\"")
 
-  _ = game.enter("to the barefoot widow")
-  expect not game.enter("sleep").contains("Dear stranger")
+  _ = enter(edit game, "to the barefoot widow")
+  expect not enter(edit game, "sleep").contains("Dear stranger")
 }
 
 test "the book keeps the address that each person last signed with" {
   var game = sample_game()
-  expect game.enter("book").contains("empty")
+  expect enter(edit game, "book").contains("empty")
   for day in 1..=2 {
-    _ = game.enter("to the beekeeper")
+    _ = enter(edit game, "to the beekeeper")
     signature =
-      sample.mentions(game.enter("sleep").cut_text("'---").0).last() else panic("it's signed")
-    expect game.enter("book").ends_with("Hester Vane, day {day}: [{signature}]")
+      sample.mentions(enter(edit game, "sleep").cut_text("'---").0).last() else panic("it's signed")
+    expect enter(edit game, "book").ends_with("Hester Vane, day {day}: [{signature}]")
   }
 }
 
 // Edith has written back from the house past the spaniel, which has since moved to just before Ida.
 fn game_after_the_spaniel_moved() -> Game {
   var game = sample_game(), moved = sample.lane()
-  _ = game.enter("to the house past the spaniel")
-  _ = game.enter("sleep")
+  _ = enter(edit game, "to the house past the spaniel")
+  _ = enter(edit game, "sleep")
   moved.dogs[1].home = sample.east(3)
   game.round = Round(moved)
   game
@@ -242,10 +241,10 @@ fn game_after_the_spaniel_moved() -> Game {
 test "an old address reaches a new correspondent, who says whose it was" {
   var game = game_after_the_spaniel_moved()
   today = game.round.today
-  expect game.enter("to The House past the spaniel").contains("Delivered")
+  expect enter(edit game, "to The House past the spaniel").contains("Delivered")
   expect game.recipients() == "ida"
 
-  morning = game.enter("sleep")
+  morning = enter(edit game, "sleep")
   former = address.read(sample.mentions(morning)[0])
   expect morning.contains("Ida Crake") and not morning.contains("Edith")
   expect description.residents(today, former.description).map(one => one.name) == [:edith]
@@ -254,16 +253,16 @@ test "an old address reaches a new correspondent, who says whose it was" {
 test "a reply goes by the address in the book, and not by the name" {
   var game = game_after_the_spaniel_moved()
   game.set_signature("edith", "the woman past the spaniel")
-  expect game.enter("book").contains("Edith Nettle, day 1: [the woman past the spaniel]")
-  expect game.enter("reply to Agnes").contains("Reply to whom?")
-  expect game.enter("reply Edith: Dear Edith").contains("Delivered")
+  expect enter(edit game, "book").contains("Edith Nettle, day 1: [the woman past the spaniel]")
+  expect enter(edit game, "reply to Agnes").contains("Reply to whom?")
+  expect enter(edit game, "reply Edith: Dear Edith").contains("Delivered")
   expect game.recipients() == "ida"
 }
 
 // Sleeps, and returns the names of those whom the first reply says its address used to mean.
 fn Game.formers_in_reply(edit self) -> Text {
   today = @round.today
-  opening = @enter("sleep").cut_text("  |   | ").0
+  opening = enter(edit self, "sleep").cut_text("  |   | ").0
   sample.mentions(opening)
     .flat_map(text => description.residents(today, address.read(text).description))
     .map(person => person.name.name)
@@ -278,7 +277,7 @@ fn Game.set_signature(edit self, name: Str, text: Str) {
 test "a reply that reaches someone new is told whose address it was" {
   var game = game_after_the_spaniel_moved()
   game.set_signature("edith", "the woman past the spaniel")
-  _ = game.enter("reply Edith: Dear Edith")
+  _ = enter(edit game, "reply Edith: Dear Edith")
   expect game.round.deliveries[0].letter.message == "Dear Edith"
   expect game.recipients() == "ida" and game.formers_in_reply() == "edith"
 }
@@ -286,30 +285,30 @@ test "a reply that reaches someone new is told whose address it was" {
 test "so is a letter to a signature that was copied out by hand" {
   var game = game_after_the_spaniel_moved()
   game.set_signature("edith", "the woman past the spaniel")
-  _ = game.enter("to [the woman past the spaniel]")
+  _ = enter(edit game, "to [the woman past the spaniel]")
   expect game.recipients() == "ida" and game.formers_in_reply() == "edith"
 }
 
 test "a reply that reaches someone new after a question is told too" {
   var game = game_after_the_spaniel_moved()
   game.set_signature("edith", "the person with the spaniel")
-  expect game.enter("reply Edith").contains("man or woman?")
-  _ = game.enter("woman")
+  expect enter(edit game, "reply Edith").contains("man or woman?")
+  _ = enter(edit game, "woman")
   expect game.recipients() == "flora" and game.formers_in_reply() == "edith"
 }
 
 test "a reply that reaches the person it names mentions nobody else" {
   var game = game_after_the_spaniel_moved()
   game.set_signature("edith", "the youngest person")
-  _ = game.enter("reply Edith")
+  _ = enter(edit game, "reply Edith")
   expect game.recipients() == "edith" and game.formers_in_reply() == ""
 }
 
 // Writes to Edith on this street, and returns how she signs her reply.
 fn Game.ediths_signature_on(edit self, today: Street) -> Text {
   @round = Round(today)
-  _ = @enter("to the youngest person")
-  sample.mentions(@enter("sleep").cut_text("'---").0).last() else panic("it's signed")
+  _ = enter(edit self, "to the youngest person")
+  sample.mentions(enter(edit self, "sleep").cut_text("'---").0).last() else panic("it's signed")
 }
 
 test "a stale signature is replaced, and the new one is kept even when the old one fits again" {
@@ -323,28 +322,30 @@ test "a stale signature is replaced, and the new one is kept even when the old o
 test "a signature that was stale only between two letters is kept" {
   var game = game_after_the_spaniel_moved()
   game.set_signature("edith", "the woman past the spaniel")
-  _ = game.enter("reply Edith")
-  expect game.enter("sleep").contains("Ida Crake")
+  _ = enter(edit game, "reply Edith")
+  expect enter(edit game, "sleep").contains("Ida Crake")
   expect game.ediths_signature_on(sample.lane()) == "the woman past the spaniel"
 }
 
 test "an old address is known again when an answer completes it" {
   var game = sample_game(), moved = sample.lane()
-  for line in ["to the house with the terrier", "white", "sleep"] { _ = game.enter(line) }
+  for line in ["to the house with the terrier", "white", "sleep"] { _ = enter(edit game, line) }
   moved.dogs[2].home = sample.east(4)
   game.round = Round(moved)
-  for line in ["to the house with the terrier", "white"] { _ = game.enter(line) }
+  for line in ["to the house with the terrier", "white"] { _ = enter(edit game, line) }
   expect game.recipients() == "ida" and game.formers_in_reply() == "ravi"
 }
 
 test "over two months, a reply says so whenever its address last reached someone else" {
   var game = Game(u32(each(0..3))), last_reached = Map<Text, street.Person>(), surprises = 0
   for _ in 0..60 {
-    _ = game.enter("to the house opposite the terrier")
-    while game.round.query is some(open) { _ = game.enter(copy open.questions[0].choices[0].label) }
+    _ = enter(edit game, "to the house opposite the terrier")
+    while game.round.query is some(open) {
+      _ = enter(edit game, copy open.questions[0].choices[0].label)
+    }
 
     [delivery] = copy game.round.deliveries else {
-      _ = game.enter("sleep")
+      _ = enter(edit game, "sleep")
       continue
     }
 
@@ -367,7 +368,7 @@ test "an address often reaches somebody new the very next day" {
   for seed in 0..200 {
     var game = Game.on(sample.lane(), random.new(seed))
     for line in ["to the house past the spaniel", "sleep", "to the house past the spaniel"] {
-      _ = game.enter(line)
+      _ = enter(edit game, line)
     }
 
     if game.recipients() is not "" | "edith" { stale += 1 }
@@ -379,8 +380,8 @@ test "an address often reaches somebody new the very next day" {
 test "within a month, the house past the spaniel is somebody else" {
   var game = Game(u32(each(0..20)))
   for _ in 0..30 {
-    _ = game.enter("to the oldest person at the house past the spaniel")
-    _ = game.enter("sleep")
+    _ = enter(edit game, "to the oldest person at the house past the spaniel")
+    _ = enter(edit game, "sleep")
   }
 
   expect game.book.people().size > 1
@@ -388,24 +389,24 @@ test "within a month, the house past the spaniel is somebody else" {
 
 test "a parcel has to be held, and can be sent only once a day" {
   var game = sample_game()
-  expect game.enter("send hat to the purple door").contains("no hat")
-  _ = game.enter("to the purple door")
-  expect game.enter("sleep").contains("I enclose")
+  expect enter(edit game, "send hat to the purple door").contains("no hat")
+  _ = enter(edit game, "to the purple door")
+  expect enter(edit game, "sleep").contains("I enclose")
 
   item = game.parcels.held[0].item.name
-  expect game.enter("send {item} to the widow").contains("3 people")
-  expect game.enter("never mind").contains("envelope back")
-  expect game.enter("send the {item} to the beekeeper").contains("Delivered")
-  expect game.enter("send {item} to the gardener").contains("delivered that today")
-  expect game.enter("sleep").contains("isn't mine")
-  expect game.enter("parcels").contains("The {item} is for")
+  expect enter(edit game, "send {item} to the widow").contains("3 people")
+  expect enter(edit game, "never mind").contains("envelope back")
+  expect enter(edit game, "send the {item} to the beekeeper").contains("Delivered")
+  expect enter(edit game, "send {item} to the gardener").contains("delivered that today")
+  expect enter(edit game, "sleep").contains("isn't mine")
+  expect enter(edit game, "parcels").contains("The {item} is for")
 }
 
 test "the game is won by reading each parcel's address on the day it was written" (seed: u32) {
   var game = Game(seed), endings = 0
-  _ = game.enter("to the oldest person")
+  _ = enter(edit game, "to the oldest person")
   for _ in 0..10 {
-    morning = game.enter("sleep")
+    morning = enter(edit game, "sleep")
     endings += morning.count("voted you an address")
     if morning.contains("voted you an address") {
       expect game.parcels.are_done()
@@ -420,7 +421,7 @@ test "the game is won by reading each parcel's address on the day it was written
         panic("the address didn't fit one person")
       }
 
-      _ = game.enter("send {parcel.item.name} to the {owner.look.name} {owner.role.name}")
+      _ = enter(edit game, "send {parcel.item.name} to the {owner.look.name} {owner.role.name}")
     }
   }
 
@@ -445,10 +446,6 @@ const envelopes: List<Text> = [
   "the loudest dog's owner",
   "the man nearest the red door",
 ]
-
-fn nth<T: Copy>(items: [T], n: u8) -> T? {
-  if items.is_empty() { none } else { items[Int(n) % items.size] }
-}
 
 // Returns none if the move isn't possible just now.
 fn Game.line_for(self, move: Move) -> Text? {
@@ -495,7 +492,7 @@ fn Game.sleep_and_check(edit self) {
     expect description.residents(evening.today, written.description) == [delivery.recipient]
   }
 
-  morning = @enter("sleep")
+  morning = enter(edit self, "sleep")
   (letters, some(rest)) = morning.cut_text("News from last night") else panic("there's always news")
   for person in evening.today.people {
     was_written_to = evening.deliveries.any(delivery => delivery.recipient == person)
@@ -519,13 +516,13 @@ fn Game.sleep_and_check(edit self) {
 
 test "the rules hold whatever is typed" (seed: u32, moves: List<Move>) {
   var game = Game(seed)
-  _ = game.enter("to the youngest person")
+  _ = enter(edit game, "to the youngest person")
   game.sleep_and_check()
   for move in moves {
     if move is :sleep {
       game.sleep_and_check()
     } else {
-      _ = game.enter(game.line_for(move) else continue)
+      _ = enter(edit game, game.line_for(move) else continue)
     }
   }
 
@@ -539,7 +536,7 @@ data Signed { day: Int, text: Text }
 fn Game.sleep_and_read_signatures(edit self, edit latest: Map<Person, Signed>) {
   evening = @round.today
   day = @day()
-  for letter in @enter("sleep").split_text("'---") {
+  for letter in enter(edit self, "sleep").split_text("'---") {
     writer = evening.people.first_where(person => letter.contains(person.name.text)) else continue
     text = sample.mentions(letter).last() else panic("it's signed")
     expect description.residents(evening, address.read(text).description) == [writer]
@@ -557,24 +554,24 @@ test "a signature lasts while it fits, and book and reply have the latest that w
   moves: List<Move>,
 ) {
   var game = Game(seed, is_hard), latest = Map<Person, Signed>()
-  for line in ["to the youngest person", "to the oldest person"] { _ = game.enter(line) }
+  for line in ["to the youngest person", "to the oldest person"] { _ = enter(edit game, line) }
   game.sleep_and_read_signatures(edit latest)
   for move in moves {
     line = game.line_for(move) else continue
     if command.parse(line) is :sleep {
       game.sleep_and_read_signatures(edit latest)
     } else {
-      _ = game.enter(line)
+      _ = enter(edit game, line)
     }
   }
 
-  _ = game.enter("to the youngest person")
+  _ = enter(edit game, "to the youngest person")
   game.sleep_and_read_signatures(edit latest)
   expect latest.size >= 2
-  listed = game.enter("book").replace("   ", " ")  // A long entry takes two lines.
+  listed = enter(edit game, "book").replace("   ", " ")  // A long entry takes two lines.
   for person, last in latest {
     expect listed.contains("{person.name.text}, day {last.day}: [{last.text}]")
-    expect game.enter("reply {person.name.text}")
+    expect enter(edit game, "reply {person.name.text}")
       .starts_with("You copy out the address from day {last.day}: [{last.text}].")
   }
 }

@@ -23,3 +23,8 @@ pub fn second_day(is_hard: Bool) -> Game {
 
   game
 }
+
+// Picks an item by a drawn number, which may be of any size.
+pub fn nth<T: Copy>(items: [T], n: u8) -> T? {
+  if items.is_empty() { none } else { items[Int(n) % items.size] }
+}

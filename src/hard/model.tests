@@ -1,7 +1,7 @@
 // Plays drawn moves in the hard game, beside an ordinary game in the same village. What the hard
 // one should add is worked out here from the rules and the printed lines, with none of its code.
-import ../command
 import ../game { Game }
+import ../play { enter, nth }
 import ../sample
 
 type Move =
@@ -43,12 +43,6 @@ fn forbidden_word(typed: Str, shown: Str) -> Text? {
 
 // The villagers' addresses and the postman's have no punctuation.
 fn plain_price(text: Str) -> Int { text.words().filter(word => word is not "the" | "a").size }
-
-fn nth<T: Copy>(items: [T], n: u8) -> T? {
-  if items.is_empty() { none } else { items[Int(n) % items.size] }
-}
-
-fn enter(edit village: Game, line: Str) -> Text { village.respond(command.parse(line)).join(" ") }
 
 data Parcel { item: Text, shown: Text }
 data Posted { parcel: Parcel, postage: Int }

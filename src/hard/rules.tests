@@ -2,74 +2,61 @@
 import ../command
 import ../parcels { Item }
 import ../game { Game }
+import ../play { enter, second_day }
 import ../sample
-
-// Types a line, and returns the response without its line breaks.
-fn enter(edit village: Game, line: Str) -> Text { village.respond(command.parse(line)).join(" ") }
-
-// The player holds the ladder, for [the gardener opposite the black pug], and the umbrella, for
-// [the beekeeper with the purple door].
-fn second_day(is_hard: Bool = true) -> Game {
-  var village = Game(1, is_hard)
-  for line in ["to the house opposite the black terrier", "to the oldest person", "sleep"] {
-    _ = enter(edit village, line)
-  }
-
-  village
-}
 
 fn refusal_of(word: Str) -> Text {
   "Postman: \"Not '{word}', not on this parcel. Use your own words.\""
 }
 
 test "each parcel has its own forbidden words, and a letter has none" {
-  var village = second_day()
+  var game = second_day(is_hard: true)
   pasted = "the beekeeper with the purple door"
-  expect enter(edit village, "send umbrella to {pasted}") == refusal_of("beekeeper")
-  expect enter(edit village, "send ladder to {pasted}: A freckled gardener").contains("Delivered")
-  expect enter(edit village, "to the freckled gardener with the purple door").contains("Delivered")
+  expect enter(edit game, "send umbrella to {pasted}") == refusal_of("beekeeper")
+  expect enter(edit game, "send ladder to {pasted}: A freckled gardener").contains("Delivered")
+  expect enter(edit game, "to the freckled gardener with the purple door").contains("Delivered")
 }
 
 test "he reads the address before he minds its words, and looks for the recipient afterward" {
-  var village = second_day()
-  expect enter(edit village, "send ladder to the gardener with a llama").contains("lost me")
-  expect enter(edit village, "send ladder to the gardener with a collie") == refusal_of("gardener")
+  var game = second_day(is_hard: true)
+  expect enter(edit game, "send ladder to the gardener with a llama").contains("lost me")
+  expect enter(edit game, "send ladder to the gardener with a collie") == refusal_of("gardener")
 }
 
 test "an answer may be a forbidden word" {
-  var village = second_day()
-  _ = enter(edit village, "send umbrella to the house past the white pug")
-  expect enter(edit village, "beekeeper").contains("Delivered")
+  var game = second_day(is_hard: true)
+  _ = enter(edit game, "send umbrella to the house past the white pug")
+  expect enter(edit game, "beekeeper").contains("Delivered")
 }
 
 test "a forbidden word takes back the waiting letter" {
-  var village = second_day()
-  _ = enter(edit village, "to the house past the white pug")
-  expect enter(edit village, "send ladder to the gardener") == refusal_of("gardener")
-  expect enter(edit village, "beekeeper").contains("isn't a command")
+  var game = second_day(is_hard: true)
+  _ = enter(edit game, "to the house past the white pug")
+  expect enter(edit game, "send ladder to the gardener") == refusal_of("gardener")
+  expect enter(edit game, "beekeeper").contains("isn't a command")
 }
 
 test "the ordinary game takes any words" {
-  var village = second_day(is_hard: false)
-  expect enter(edit village, "send ladder to the barefoot woman")
+  var game = second_day(is_hard: false)
+  expect enter(edit game, "send ladder to the barefoot woman")
     == "Postman: \"Exactly one person fits. Delivered.\""
 }
 
 test "a wrong door is paid for, and a letter and a reply are free" {
-  var village = second_day()
-  expect enter(edit village, "send ladder to the oldest person: Yours?")
+  var game = second_day(is_hard: true)
+  expect enter(edit game, "send ladder to the oldest person: Yours?")
     .ends_with("Delivered.\" Postage: 2p. Purse: 10p.")
   for line in ["to the youngest person", "reply Greta"] {
-    expect enter(edit village, line).ends_with("Delivered.\"")
+    expect enter(edit game, line).ends_with("Delivered.\"")
   }
 
-  morning = enter(edit village, "sleep")
+  morning = enter(edit game, "sleep")
   expect morning.contains("This ladder isn't mine")
   expect morning.contains("Parcels sent home: 0 of 7. Purse: 16p.")
 }
 
 test "each accepted answer adds 3p, whatever he writes, and sending again starts a new price" {
-  var village = second_day()
+  var game = second_day(is_hard: true)
   for line in [
     "send ladder to the oldest person with a collie",
     "send ladder to the house with a dog",
@@ -79,125 +66,123 @@ test "each accepted answer adds 3p, whatever he writes, and sending again starts
     "terrier: Hello",
     "terrier",
   ] {
-    expect not enter(edit village, line).contains("Postage")
+    expect not enter(edit game, line).contains("Postage")
   }
 
-  expect enter(edit village, "brown").ends_with("Postage: 9p. Purse: 3p.")
+  expect enter(edit game, "brown").ends_with("Postage: 9p. Purse: 3p.")
 
   for line in ["send umbrella to the house past the white pug", "dunno"] {
-    _ = enter(edit village, line)
+    _ = enter(edit game, line)
   }
 
-  expect enter(edit village, "man").ends_with("Postage: 7p. Purse: -4p.")
+  expect enter(edit game, "man").ends_with("Postage: 7p. Purse: -4p.")
 }
 
 test "a parcel that's left waiting overnight costs nothing" {
-  var village = second_day()
-  _ = enter(edit village, "send ladder to the person")
-  expect enter(edit village, "sleep").contains("Purse: 18p.")
+  var game = second_day(is_hard: true)
+  _ = enter(edit game, "send ladder to the person")
+  expect enter(edit game, "sleep").contains("Purse: 18p.")
 }
 
 test "a penny is enough to send a parcel" {
-  var village = second_day()
-  expect enter(edit village, "send ladder to the oldest person" + ", a person".repeat(9))
+  var game = second_day(is_hard: true)
+  expect enter(edit game, "send ladder to the oldest person" + ", a person".repeat(9))
     .ends_with("Postage: 11p. Purse: 1p.")
-  expect enter(edit village, "send umbrella to the oldest person")
+  expect enter(edit game, "send umbrella to the oldest person")
     .ends_with("Postage: 2p. Purse: -1p.")
 }
 
 test "an empty purse takes back the waiting letter, but letters still go" {
-  var village = second_day()
-  expect enter(edit village, "send ladder to the oldest person" + ", a person".repeat(10))
+  var game = second_day(is_hard: true)
+  expect enter(edit game, "send ladder to the oldest person" + ", a person".repeat(10))
     .ends_with("Purse: 0p.")
-  _ = enter(edit village, "to the house past the white pug")
-  expect enter(edit village, "send umbrella to the oldest person").contains("purse is empty")
-  expect enter(edit village, "beekeeper").contains("isn't a command")
-  expect enter(edit village, "send ladder to the oldest person").contains("delivered that today")
-  expect enter(edit village, "to the oldest person").ends_with("Delivered.\"")
+  _ = enter(edit game, "to the house past the white pug")
+  expect enter(edit game, "send umbrella to the oldest person").contains("purse is empty")
+  expect enter(edit game, "beekeeper").contains("isn't a command")
+  expect enter(edit game, "send ladder to the oldest person").contains("delivered that today")
+  expect enter(edit game, "to the oldest person").ends_with("Delivered.\"")
 }
 
 test "he minds an empty purse before he looks for the recipient" {
-  var village = second_day()
+  var game = second_day(is_hard: true)
   line = "send umbrella to the woman with a collie"
-  expect enter(edit village, line).contains("Nobody fits")
-  _ = enter(edit village, "send ladder to the oldest person" + ", a person".repeat(10))
-  expect enter(edit village, line).contains("purse is empty")
+  expect enter(edit game, line).contains("Nobody fits")
+  _ = enter(edit game, "send ladder to the oldest person" + ", a person".repeat(10))
+  expect enter(edit game, line).contains("purse is empty")
 }
 
 test "the ordinary game has no purse" {
-  var village = second_day(is_hard: false)
+  var game = second_day(is_hard: false)
   for line in ["send ladder to the oldest person" + ", a person".repeat(20), "parcels"] {
-    expect not enter(edit village, line).contains("Purse")
+    expect not enter(edit game, line).contains("Purse")
   }
 
-  expect enter(edit village, "send umbrella to the oldest person").ends_with("Delivered.\"")
+  expect enter(edit game, "send umbrella to the oldest person").ends_with("Delivered.\"")
 }
 
 // The address in the postman's advice.
 fn advised(said: Str) -> Text { sample.mentions(said)[0] }
 
 test "advice costs 5p each time, and leaves the description as it was" {
-  var village = second_day()
-  expect village.respond(command.parse("advice ladder"))
+  var game = second_day(is_hard: true)
+  expect game.respond(command.parse("advice ladder"))
     == ["Postman: \"Try [the youngest person with the yellow door].\"", "Advice: 5p. Purse: 7p."]
-  said = enter(edit village, "advice the ladder")
+  said = enter(edit game, "advice the ladder")
   expect said.ends_with("Advice: 5p. Purse: 2p.")
-  expect enter(edit village, "parcels").contains("[the gardener opposite the black pug]")
-  expect enter(edit village, "send ladder to {advised(said)}").contains("Delivered")
-  expect enter(edit village, "sleep").contains("My ladder!")
+  expect enter(edit game, "parcels").contains("[the gardener opposite the black pug]")
+  expect enter(edit game, "send ladder to {advised(said)}").contains("Delivered")
+  expect enter(edit game, "sleep").contains("My ladder!")
 }
 
 test "6p is enough for advice, and the penny that's left sends the parcel" {
-  var village = second_day()
-  _ = enter(edit village, "send ladder to the oldest person" + ", a person".repeat(4))
-  said = enter(edit village, "advice umbrella")
+  var game = second_day(is_hard: true)
+  _ = enter(edit game, "send ladder to the oldest person" + ", a person".repeat(4))
+  said = enter(edit game, "advice umbrella")
   expect said.ends_with("Advice: 5p. Purse: 1p.")
-  expect enter(edit village, "send umbrella to {advised(said)}").contains("Delivered")
-  expect enter(edit village, "sleep").contains("My umbrella!")
+  expect enter(edit game, "send umbrella to {advised(said)}").contains("Delivered")
+  expect enter(edit game, "sleep").contains("My umbrella!")
 }
 
 // The umbrella's advice is paid for, and the ladder has left the purse at -15p.
 fn advised_and_in_debt() -> Game {
-  var village = second_day()
-  _ = enter(edit village, "advice umbrella")
-  expect enter(edit village, "send ladder to the oldest person" + ", a person".repeat(20))
+  var game = second_day(is_hard: true)
+  _ = enter(edit game, "advice umbrella")
+  expect enter(edit game, "send ladder to the oldest person" + ", a person".repeat(20))
     .ends_with("Purse: -15p.")
-  village
+  game
 }
 
 test "after advice, a parcel goes to any address, after any number of tries" {
-  var village = advised_and_in_debt()
-  expect enter(edit village, "advice umbrella").contains("nothing left for postage")
-  expect enter(edit village, "send umbrella to the woman with a collie").contains("Nobody fits")
-  expect enter(edit village, "send umbrella to the person").contains("16 people")
-  expect enter(edit village, "send umbrella to the oldest person")
+  var game = advised_and_in_debt()
+  expect enter(edit game, "advice umbrella").contains("nothing left for postage")
+  expect enter(edit game, "send umbrella to the woman with a collie").contains("Nobody fits")
+  expect enter(edit game, "send umbrella to the person").contains("16 people")
+  expect enter(edit game, "send umbrella to the oldest person")
     .ends_with("Postage: 2p. Purse: -17p.")
 }
 
 test "yesterday's advice, and advice that he refused, don't make up for an empty purse" {
-  var village = advised_and_in_debt()
-  _ = enter(edit village, "sleep")
-  expect enter(edit village, "advice umbrella").contains("nothing left for postage")
-  expect enter(edit village, "send umbrella to the oldest person").contains("purse is empty")
+  var game = advised_and_in_debt()
+  _ = enter(edit game, "sleep")
+  expect enter(edit game, "advice umbrella").contains("nothing left for postage")
+  expect enter(edit game, "send umbrella to the oldest person").contains("purse is empty")
 }
 
 test "given or refused, advice leaves a question open, and its price as it was" {
-  var village = second_day()
-  _ = enter(edit village, "send umbrella to the house past the white pug")
-  for _ in 0..2 {
-    expect enter(edit village, "advice umbrella").contains("Try [")
-  }
+  var game = second_day(is_hard: true)
+  _ = enter(edit game, "send umbrella to the house past the white pug")
+  for _ in 0..2 { expect enter(edit game, "advice umbrella").contains("Try [") }
 
-  expect enter(edit village, "advice ladder").contains("nothing left for postage")
-  expect enter(edit village, "advice llama").starts_with("You have no llama to send.")
-  expect enter(edit village, "beekeeper").ends_with("Postage: 7p. Purse: -5p.")
+  expect enter(edit game, "advice ladder").contains("nothing left for postage")
+  expect enter(edit game, "advice llama").starts_with("You have no llama to send.")
+  expect enter(edit game, "beekeeper").ends_with("Postage: 7p. Purse: -5p.")
 }
 
 test "in the ordinary game, advice is like any other line that's no command" {
-  var village = second_day(is_hard: false)
-  if each(false, true) { _ = enter(edit village, "to the house past the white pug") }
+  var game = second_day(is_hard: false)
+  if each(false, true) { _ = enter(edit game, "to the house past the white pug") }
   rest = each("ladder", "the ladder", "ladder: Please")
-  expect enter(edit village, "advice {rest}") == enter(edit village, "dance {rest}")
+  expect enter(edit game, "advice {rest}") == enter(edit game, "dance {rest}")
 }
 
 // The items in the list of parcels.
@@ -214,15 +199,15 @@ fn charges(said: Str) -> Int {
 }
 
 test "advice alone wins the game, and the rating counts all that it cost" (seed: u32) {
-  var village = Game(seed, is_hard: true), spent = 0, morning = ""
-  _ = enter(edit village, "to the oldest person")
+  var game = Game(seed, is_hard: true), spent = 0, morning = ""
+  _ = enter(edit game, "to the oldest person")
   for _ in 0..20 {
-    morning = enter(edit village, "sleep")
+    morning = enter(edit game, "sleep")
     if morning.contains("voted you an address") { break }
     for item in held(morning) {
-      advice = enter(edit village, "advice {item}")
+      advice = enter(edit game, "advice {item}")
       if advice.contains("nothing left") { continue }
-      receipt = enter(edit village, "send {item} to {advised(advice)}")
+      receipt = enter(edit game, "send {item} to {advised(advice)}")
       expect receipt.contains("Delivered")
       spent += charges(advice) + charges(receipt)
     }
@@ -230,7 +215,7 @@ test "advice alone wins the game, and the rating counts all that it cost" (seed:
 
   expect morning.contains("with 0 wrong doors")
   expect morning.ends_with("like.  You spent {spent}p. The postman rates you: Valued Customer.")
-  expect not enter(edit village, "sleep").contains("rates you")
+  expect not enter(edit game, "sleep").contains("rates you")
 }
 
 test "help explains the hard game, or else has one line about it" {
