@@ -1,8 +1,6 @@
 import ./sample
 
-fn names(description: Description) -> Text {
-  residents(sample.lane(), description).map(person => person.name.name).join(" ")
-}
+fn names(description: Description) -> Text { sample.names(residents(sample.lane(), description)) }
 
 fn breed(which: Breed) -> Description { :quality(:breed(which)) }
 fn role(which: Role) -> Description { :quality(:role(which)) }

@@ -1,4 +1,4 @@
-import ./sample
+import ./sample { fitting }
 
 test "the check refuses words that fit nobody, several or somebody else" {
   lane = sample.lane()
@@ -20,7 +20,7 @@ test "everyone can be described in a few words" (
 
   for person in today.people {
     text = describe(today, person, edit rng)
-    expect description.residents(today, address.read(text).description) == [person]
+    expect fitting(today, text) == [person]
     expect text.words().count() <= 11
   }
 }
@@ -46,7 +46,7 @@ test "every way to describe a home is true of it" (seed: u32, homes: [Plot; 8]) 
   today = sample.with_dogs_at(seed, homes)
   person = today.people[Int(seed) % today.people.size]
   for way in direct_ways(today, person.home) + roundabout_ways(today, person.home) {
-    expect description.residents(today, address.read("the person {way}").description).has(person)
+    expect fitting(today, "the person {way}").has(person)
   }
 }
 
@@ -54,7 +54,7 @@ test "each name for a dog means that dog alone" (seed: u32) {
   today = sample.generated(seed)
   for dog in today.dogs {
     for name in names_for(today, dog) {
-      expect description.residents(today, address.read("the owner of {name}").description)
+      expect fitting(today, "the owner of {name}")
         == today.people.filter(person => person.home == dog.home)
     }
   }

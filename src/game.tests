@@ -1,12 +1,10 @@
 import ./play { enter, nth }
 import ./player
-import ./sample
+import ./sample { fitting, names }
 
 fn sample_game() -> Game { Game.on(sample.lane(), random.new(1)) }
 
-fn Game.recipients(self) -> Text {
-  @round.deliveries.map(delivery => delivery.recipient.name.name).join(" ")
-}
+fn Game.recipients(self) -> Text { names(@round.deliveries.map(delivery => delivery.recipient)) }
 
 test "the postman delivers a letter, or says why he can't" {
   var game = sample_game()
@@ -245,9 +243,8 @@ test "an old address reaches a new correspondent, who says whose it was" {
   expect game.recipients() == "ida"
 
   morning = enter(edit game, "sleep")
-  former = address.read(sample.mentions(morning)[0])
   expect morning.contains("Ida Crake") and not morning.contains("Edith")
-  expect description.residents(today, former.description).map(one => one.name) == [:edith]
+  expect names(fitting(today, sample.mentions(morning)[0])) == "edith"
 }
 
 test "a reply goes by the address in the book, and not by the name" {
@@ -263,10 +260,7 @@ test "a reply goes by the address in the book, and not by the name" {
 fn Game.formers_in_reply(edit self) -> Text {
   today = @round.today
   opening = enter(edit self, "sleep").cut_text("  |   | ").0
-  sample.mentions(opening)
-    .flat_map(text => description.residents(today, address.read(text).description))
-    .map(person => person.name.name)
-    .join(" ")
+  names(sample.mentions(opening).flat_map(text => fitting(today, text)))
 }
 
 fn Game.set_signature(edit self, name: Str, text: Str) {
@@ -417,10 +411,7 @@ test "the game is won by reading each parcel's address on the day it was written
 
     for parcel in copy game.parcels.held {
       then = game.past[parcel.day - 1]
-      [owner] = description.residents(then, address.read(parcel.tag).description) else {
-        panic("the address didn't fit one person")
-      }
-
+      [owner] = fitting(then, parcel.tag) else panic("the tag didn't fit one person")
       _ = enter(edit game, "send {parcel.item.name} to the {owner.look.name} {owner.role.name}")
     }
   }
@@ -461,18 +452,6 @@ fn Game.line_for(self, move: Move) -> Text? {
   }
 }
 
-fn fit_count(today: Street, text: Str) -> Int {
-  description.residents(today, address.read(text).description).size
-}
-
-fn home_of(today: Street, text: Str) -> street.Plot {
-  [person] = description.residents(today, address.read(text).description) else {
-    panic("'{text}' doesn't fit one person")
-  }
-
-  person.home
-}
-
 // The news has to agree with what's different between the two streets.
 fn expect_true_news(news: Str, before: Street, after: Street) {
   dog = (before.dogs.find_where(each => not after.dogs.has(each))) else panic("no dog moved")
@@ -481,15 +460,15 @@ fn expect_true_news(news: Str, before: Street, after: Street) {
   expect news.contains(
     "door {after.houses[door].paint.name}. It was {before.houses[door].paint.name}."
   )
-  expect sample.mentions(news).first_items(3).map(text => home_of(after, text))
-    == [before.dogs[dog].home, after.dogs[dog].home, after.houses[door].plot]
+  named = sample.mentions(news).first_items(3).map(text => fitting(after, text))
+  expect named.map(people => people.map(person => person.home))
+    == [[before.dogs[dog].home], [after.dogs[dog].home], [after.houses[door].plot]]
 }
 
 fn Game.sleep_and_check(edit self) {
   evening = copy @round
   for delivery in evening.deliveries {
-    written = address.read(delivery.letter.address.text)
-    expect description.residents(evening.today, written.description) == [delivery.recipient]
+    expect fitting(evening.today, delivery.letter.address.text) == [delivery.recipient]
   }
 
   morning = enter(edit self, "sleep")
@@ -499,8 +478,8 @@ fn Game.sleep_and_check(edit self) {
     expect letters.count(person.name.text) == if was_written_to { 1 } else { 0 }
   }
 
-  for text in sample.mentions(letters) { expect fit_count(evening.today, text) == 1 }
-  for text in sample.mentions(rest).first_items(3) { expect fit_count(@round.today, text) == 1 }
+  for text in sample.mentions(letters) { expect fitting(evening.today, text).size == 1 }
+  for text in sample.mentions(rest).first_items(3) { expect fitting(@round.today, text).size == 1 }
   expect_true_news(rest, evening.today, @round.today)
 
   // The morning lists each parcel, with directions that led to its owner on the day that it gives.
@@ -539,9 +518,9 @@ fn Game.sleep_and_read_signatures(edit self, edit latest: Map<Person, Signed>) {
   for letter in enter(edit self, "sleep").split_text("'---") {
     writer = evening.people.first_where(person => letter.contains(person.name.text)) else continue
     text = sample.mentions(letter).last() else panic("it's signed")
-    expect description.residents(evening, address.read(text).description) == [writer]
+    expect fitting(evening, text) == [writer]
     if latest.get(writer) is some(last) and last.text != text {
-      expect description.residents(evening, address.read(last.text).description) != [writer]
+      expect fitting(evening, last.text) != [writer]
     }
 
     latest[writer] = Signed { day, text }

@@ -1,6 +1,4 @@
-import ./address
-import ./description
-import ./sample
+import ./sample { fitting }
 
 test "each night exactly one dog moves and one door changes color" (seed: u32) {
   var rng = random.new(seed)
@@ -16,10 +14,8 @@ test "the news says who lost the dog, who gained it and who painted" (seed: u32)
   change = Change { dog: 1, new_home: sample.east(4), house: 10, new_paint: :green }
   news = change.news(lane, edit rng)
   expect news.starts_with("The brown spaniel has left") and news.ends_with("green. It was purple.")
-  expect sample.mentions(news).map(text => {
-    description.residents(change.applied_to(lane), address.read(text).description)
-      .map(one => one.name)
-  }) == [[:percy], [:ida], [:hester]]
+  expect sample.mentions(news).map(text => sample.names(fitting(change.applied_to(lane), text)))
+    == ["percy", "ida", "hester"]
 }
 
 test "the news doesn't say that a dog has moved in with whoever has that dog" {

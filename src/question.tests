@@ -1,5 +1,5 @@
 import ./player
-import ./sample
+import ./sample { fitting }
 
 fn asked(text: Str) -> List<Text> {
   questions(sample.lane(), address.read(text)).map(question => question.text())
@@ -94,7 +94,7 @@ test "on any street, each answer leaves fewer, and means what the envelope says"
   for question in questions(today, envelope) {
     var kept = Set<Person>()
     for choice in question.choices {
-      after = residents(today, address.read(choice.address.text).description)
+      after = fitting(today, choice.address.text)
       expect after == residents(today, choice.address.description)
       expect 0 < after.size < before.size
       expect question.choice_named(choice.label) == choice

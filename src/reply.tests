@@ -1,6 +1,5 @@
 import ./address
-import ./description
-import ./sample
+import ./sample { fitting }
 
 fn letter(message: Str) -> Letter { Letter { address: address.read("the man"), message } }
 
@@ -25,11 +24,8 @@ test "the gossip and the parcel point to two strangers, and the signature to the
   known = lane.people.filter(person => person.role != :fiddler)
   text =
     compose(lane, 1, lane.people[0], [letter("")], known, edit parcels, edit rng).lines().join("\n")
-  named = sample.mentions(text).map(words => {
-    description.residents(lane, address.read(words).description).map(one => one.name)
-  })
-
-  expect named == [[:edith], [:tobias], [:agnes]] or named == [[:tobias], [:edith], [:agnes]]
+  named = sample.mentions(text).map(words => sample.who(words))
+  expect named == ["edith", "tobias", "agnes"] or named == ["tobias", "edith", "agnes"]
 }
 
 fn opening(writer: Person, letters: [Letter], known: [Person] = []) -> Text {
@@ -57,9 +53,7 @@ test "a reply says once whom each address used to reach, unless that's the write
   [first, second, ..] = lane.people.filter(person => person != writer) else panic("there are 14")
   formers: List<Person?> = [first, none, writer, second, first]
   text = opening(writer, formers.map(used_to_reach => Letter { ..letter(""), used_to_reach }))
-  expect sample.mentions(text)
-      .map(words => { description.residents(lane, address.read(words).description) })
-    == [[first], [second]]
+  expect sample.mentions(text).map(words => fitting(lane, words)) == [[first], [second]]
 }
 
 test "only a first reply greets the player as a stranger" {

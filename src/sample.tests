@@ -59,10 +59,15 @@ pub fn lane() -> Street {
   }
 }
 
-// Returns the first names of those who fit on the sample street.
-pub fn who(text: Str) -> Text {
-  description.residents(lane(), address.read(text).description).map(one => one.name.name).join(" ")
+// Returns those who fit these words on this street.
+pub fn fitting(today: Street, text: Str) -> List<Person> {
+  description.residents(today, address.read(text).description)
 }
+
+pub fn names(people: [Person]) -> Text { people.map(person => person.name.name).join(" ") }
+
+// Returns the first names of those who fit on the sample street.
+pub fn who(text: Str) -> Text { names(fitting(lane(), text)) }
 
 pub fn generated(seed: u32) -> Street {
   var rng = random.new(seed)

@@ -1,14 +1,8 @@
 import random
-import ../address
-import ../description
-import ../sample
+import ../sample { fitting }
 import ../street { Breed, Coat, Look, Paint, Person, Plot, Role }
 
 fn parcel_for(owner: Person, tag: Str) -> Parcel { Parcel { item: :hat, owner, tag, day: 1 } }
-
-fn fitting(today: Street, text: Str) -> List<Person> {
-  description.residents(today, address.read(text).description)
-}
 
 test "he goes by a dog or a door, and around the words of the description" {
   lane = sample.lane()
