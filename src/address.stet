@@ -1,13 +1,17 @@
 // Reads what's written on an envelope.
 //
-//   address = recipient { "," ( links | ["not"] recipient ) }
+//   address = phrase { "," ["and"] { filler } ( links | ["not"] phrase ) }
 //   phrase  = "(" phrase ")" | [article] head { "'s" head } links
-//   head    = { adjective | rank } noun [ "of" phrase ]
-//   links   = { ["and"] ["not"] link [["no"] phrase] | "and" ["no"] phrase }
+//   head    = { adjective | rank } ( noun | "one" ) [ "of" phrase ]
+//   links   = { ["and"] { filler } ["not"] link [["no"] phrase] | "and" ["no"] phrase }
+//   filler  = "who" | "that" | "which" | "is" | "lives" | "living"
 //
 // A link describes the noun just before it. After "and", it describes the same noun as the last
 // link did. After a comma, it describes the recipient. The church and the pond take no links, so
 // one that comes straight after either is read as if "and" came first.
+//
+// "One" stands for "house", "dog" or "person", which `vocabulary.word_meant` tells from the words
+// before it. A filler adds nothing to the meaning.
 import ./description { Description, Quality, Rank }
 import ./vocabulary { Link }
 
@@ -47,18 +51,18 @@ pub fn split_words(text: Str) -> List<Text> {
   spaced.words().map(word => "{word}")
 }
 
-// An "and" that he supplies counts like one that was typed.
+// The "and" that he supplies after the church or the pond counts like one that was typed.
 pub fn is_too_long(words: [Text]) -> Bool {
   var size = words.size
   for at in 0..words.size {
-    if implies_and(words, at) { size += 1 }
+    if is_link_after_landmark(words, at) { size += 1 }
   }
 
   size > max_words
 }
 
-// Says whether directions begin at this position, straight after the church or the pond.
-fn implies_and(words: [Text], at: Size) -> Bool {
+// Says whether a link begins at this position, straight after the church or the pond.
+fn is_link_after_landmark(words: [Text], at: Size) -> Bool {
   if at == 0 or not vocabulary.is_landmark(words[at - 1]) { return false }
   rest = words[at..]
   from = rest.find_where(word => not vocabulary.is_filler(word)) else return false
@@ -150,7 +154,13 @@ fn Reader.phrase(edit self) -> Reading {
   if vocabulary.is_article(@peek()) { @at += 1 }
   var head = @head(none)
   while @eat("'s") { head = @head(head.finish().description) }
-  head.reading.description = @links(head.reading.description)
+
+  // A link straight after the church or the pond is read as if "and" came first. A noun's first
+  // link can't follow "and", so that one is left to an outer noun that already has a link.
+  if not is_link_after_landmark(@words, @at) {
+    head.reading.description = @links(head.reading.description)
+  }
+
   reading = head.finish()
   @phrases.push(Phrase { text: join_words(@words[start..@at]), description: reading.description })
   reading
@@ -205,51 +215,61 @@ fn Reader.anchor(edit self, is_household: Bool) -> Description {
   :both(:quality(:kind(:house)), :placed(:at, reading.description))
 }
 
+// A link, and whether "not" came before it. A bare "and" repeats both.
+type Lead { link: Link, has_not: Bool }
+
 // Adds the links that come next to a description.
 fn Reader.links(edit self, take subject: Description, is_household: Bool = false) -> Description {
-  // A noun's first link can't follow "and", so these are left to a noun that already has a link.
-  if implies_and(@words, @at) { return subject }
-
-  var goals = List<Description>(), last: (Link, Bool)? = none
-  loop {
-    start = @at
-    is_joined = last is not none and @eat("and")
-
-    // "And a baker" repeats the last link, but "and is a baker" doesn't.
-    may_repeat = is_joined and not vocabulary.is_filler(@peek())
-    @skip_filler()
-    if @is_at_link() {
-      has_not = @eat("not")
-      (link, size) = vocabulary.leading_link(@words[@at..]) else panic("a link was just seen")
-      if has_not and link is :nearest { fail @complaint() }
-      @at += size
-      last = (link, has_not)
-    } else if @at == start {
-      break
-    } else if not may_repeat or last is some((:side(_), _)) {
-      fail @complaint()
+  var goals = List<Description>(), last: Lead? = none
+  while @next_lead(last) is some(lead) {
+    last = lead
+    if lead.link is :nearest {
+      goals.push(@anchor(is_household))
+    } else {
+      subject = :both(subject, @condition(lead, is_household))
     }
-
-    (link, has_not) = last else panic("there's a new link, or the last one is repeated")
-
-    // "No" belongs to its noun, so it isn't repeated with the link in "with no dog and a red door".
-    is_denied = has_not or (link is :placed(_) and @eat("no"))
-    needed = @phrases.size
-    condition: Description = match link {
-      :placed(relation) => :placed(relation, @anchor(is_household))
-      :without => :denied(:placed(:at, @anchor(is_household)))
-      :side(side) => :quality(:side(side))
-      :nearest => {
-        goals.push(@anchor(is_household))
-        continue
-      }
-    }
-
-    // What's denied needn't exist. "Not without" is two denials, and is passed over as well.
-    if is_denied or link is :without { @phrases.truncate(needed) }
-    subject = :both(subject, if is_denied { :denied(condition) } else { condition })
   }
 
+  // "Nearest" waits until last, since it compares only those that meet all the conditions.
   for goal in goals { subject = :nearest(goal, subject) }
   subject
+}
+
+// Reads as far as the end of the next link, or returns none if this noun has no more.
+fn Reader.next_lead(edit self, last: Lead?) -> Lead? {
+  start = @at
+  is_joined = last is not none and @eat("and")
+
+  // "And a baker" repeats the last link, but "and is a baker" doesn't.
+  may_repeat = is_joined and not vocabulary.is_filler(@peek())
+  @skip_filler()
+  if @is_at_link() { return @lead() }
+  if @at == start { return none }
+  if not may_repeat or last?.link is some(:side(_)) { fail @complaint() }
+  last
+}
+
+fn Reader.lead(edit self) -> Lead {
+  has_not = @eat("not")
+  (link, size) = vocabulary.leading_link(@words[@at..]) else panic("a link was just seen")
+  if has_not and link is :nearest { fail @complaint() }
+  @at += size
+  Lead { link, has_not }
+}
+
+// Reads whatever the link leads to, and returns what it says of its noun.
+fn Reader.condition(edit self, lead: Lead, is_household: Bool) -> Description {
+  // "No" belongs to its noun, so it isn't repeated with the link in "with no dog and a red door".
+  is_denied = lead.has_not or (lead.link is :placed(_) and @eat("no"))
+  needed = @phrases.size
+  condition: Description = match lead.link {
+    :placed(relation) => :placed(relation, @anchor(is_household))
+    :without => :denied(:placed(:at, @anchor(is_household)))
+    :side(side) => :quality(:side(side))
+    :nearest => panic("'nearest' is a comparison, and not a condition")
+  }
+
+  // What's denied needn't exist. "Not without" is two denials, and is passed over as well.
+  if is_denied or lead.link is :without { @phrases.truncate(needed) }
+  if is_denied { :denied(condition) } else { condition }
 }
