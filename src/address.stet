@@ -63,7 +63,7 @@ pub fn is_too_long(words: [Text]) -> Bool {
 
 // Says whether a link begins at this position, straight after the church or the pond.
 fn is_link_after_landmark(words: [Text], at: Size) -> Bool {
-  if at == 0 or not vocabulary.is_landmark(words[at - 1]) { return false }
+  if at == 0 or vocabulary.landmark(words[at - 1]) is none { return false }
   rest = words[at..]
   from = rest.find_where(word => not vocabulary.is_filler(word)) else return false
   begins_with_link(rest[from..])

@@ -154,16 +154,16 @@ fn about_the_words(text: Str) -> List<Question> {
   var asked = List<Question>()
   for at, word in meant {
     if meant.count(other => other == word) > 1 { continue }
-    choices = ways_to_sharpen(words, at) else continue
+    choices = ways_to_sharpen(word, words[..at], words[at + 1..]) else continue
     asked.push(Question { subject: :word(word), choices })
   }
 
   asked
 }
 
-// It's none if the word can't be made more exact, or if the envelope is too full for that.
-fn ways_to_sharpen(words: [Text], at: Size) -> List<Choice>? {
-  word = vocabulary.word_meant(words, at)
+// `before` and `after` are the rest of the envelope. It's none if the word can't be made more
+// exact, or if the envelope is too full for that.
+fn ways_to_sharpen(word: Str, before: [Text], after: [Text]) -> List<Choice>? {
   sharper: List<(Text, Text)> = match vocabulary.noun(word) {
     some(:breed(_)) => Coat.all.map(coat => ("{coat.name}", "{coat.name} {word}"))
     some(:kind(:dog)) => Breed.all.map(breed => ("{breed.name}", "{breed.name}"))
@@ -172,7 +172,7 @@ fn ways_to_sharpen(words: [Text], at: Size) -> List<Choice>? {
 
   var choices = List<Choice>()
   for (label, replacement) in sharper {
-    text = "{words[..at].join(" ")} {replacement} {words[at + 1..].join(" ")}"
+    text = "{before.join(" ")} {replacement} {after.join(" ")}"
     amended = address.read(text) catch _ { return none }
     choices.push(Choice { label, address: amended })
   }

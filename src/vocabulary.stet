@@ -1,5 +1,5 @@
 // The words that the postman knows.
-import ./description { Quality, Rank, Relation }
+import ./description { Kind, Quality, Rank, Relation }
 import ./street { Breed, Coat, Look, Name, Paint, Role, Side }
 
 pub fn is_article(word: Str) -> Bool { word is "the" | "a" | "an" }
@@ -18,13 +18,19 @@ pub fn noun(word: Str) -> Quality? {
     "dog" => :kind(:dog)
     "house" | "cottage" => :kind(:house)
     "door" => :kind(:door)
-    "church" => :kind(:church)
-    "pond" => :kind(:pond)
-    else => none
+    else => :kind(try landmark(word))
   }
 }
 
-pub fn is_landmark(word: Str) -> Bool { word is "church" | "pond" }
+// These nouns have a function of their own for speed. Every word of every description that a
+// villager tries is tested for being one, and asking `noun` made a night over a tenth slower.
+pub fn landmark(word: Str) -> Kind? {
+  match word {
+    "church" => :church
+    "pond" => :pond
+    else => none
+  }
+}
 
 // A noun such as "neighbor" has to say whose, and this is where that puts it.
 pub fn relative(word: Str) -> Relation? {
