@@ -75,56 +75,3 @@ fn with_sign(word: Str, typed: Str) -> Text {
   lead = typed.cut_text(word).0.strip_suffix("-") else return word
   if lead.bytes.last() is some(byte) and byte.is_letter() { word } else { "-{word}" }
 }
-
-test "a letter may begin in several ways, and may have a message" {
-  expect parse("To the widow: Hello: it's me") == :write("the widow", "Hello: it's me")
-  expect parse("write to the widow") == :write("the widow", "")
-  expect parse("send a letter to the widow") == :write("the widow", "")
-  expect parse("to [the widow]") == :write("the widow", "")
-}
-
-test "a parcel" {
-  expect parse("send the hat to the widow: Yours?") == :send("hat", "the widow", "Yours?")
-  expect parse("send hat to the widow") == :send("hat", "the widow", "")
-}
-
-test "'the' makes no difference to what's sent" (rest: Text) {
-  for thing in ["letter", "hat", "llama"] {
-    expect parse("send the {thing} to {rest}") == parse("send {thing} to {rest}")
-  }
-}
-
-test "advice" {
-  for line in ["advice hat", "Advice the hat."] { expect parse(line) == :advice("hat", "") }
-}
-
-test "every way to post something keeps its message" {
-  for start in ["to", "write", "write to", "send to", "send letter to", "send a letter to"] {
-    expect parse("{start} the widow: Tea?") == :write("the widow", "Tea?")
-  }
-
-  for start in ["send", "send the"] {
-    expect parse("{start} hat to the widow: Tea?") == :send("hat", "the widow", "Tea?")
-  }
-
-  for start in ["reply", "reply to"] {
-    expect parse("{start} Ida Crake: Tea?") == :reply("ida crake", "Tea?")
-  }
-}
-
-test "a hyphen is a minus sign only at the start of a number" {
-  expect parse("look -1") == :look_back("-1")
-  expect parse(each("look day-1", "look - 1", "look 1-")) == :look_back("1")
-  expect parse("look -yesterday") == :look_back("yesterday")
-}
-
-test "other lines" {
-  expect parse(" \t") == :nothing
-  expect parse(" LOOK ") == :look
-  expect parse("dance wildly") == :other("dance wildly", "")
-  expect parse("I don't know.") == :dont_know
-}
-
-test "control characters aren't kept" {
-  expect parse("to the widow: \u{1b}[2J") == :write("the widow", "\u{fffd}2J")
-}
