@@ -42,13 +42,18 @@ pub fn read(text: Str) -> Address {
   Address { text: join_words(reader.words), description, phrases: reader.phrases }
 }
 
-// Commas, parentheses and "'s" count as words. Other punctuation is passed over, so that a
-// description can be pasted from a letter with its brackets.
+// Commas, parentheses and "'s" count as words, and a hyphen parts two.
 pub fn split_words(text: Str) -> List<Text> {
+  space_out(text).replace("-", " ").words().map(word => "{word}")
+}
+
+// Returns the text in lower case, with spaces around the marks that count as words. Hyphens stay.
+// Other punctuation is passed over, so that a description can be pasted with its brackets.
+pub fn space_out(text: Str) -> Text {
   var spaced = text.lower_ascii().replace("’", "'").replace("'s", " 's")
   for mark in [",", "(", ")"] { spaced = spaced.replace(mark, " {mark} ") }
-  for mark in ["[", "]", "\"", "“", "”", ".", "!", "?", "-"] { spaced = spaced.replace(mark, " ") }
-  spaced.words().map(word => "{word}")
+  for mark in ["[", "]", "\"", "“", "”", ".", "!", "?"] { spaced = spaced.replace(mark, " ") }
+  spaced
 }
 
 // The "and" that he supplies after the church or the pond counts like one that was typed.

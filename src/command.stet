@@ -11,7 +11,8 @@ pub type Command =
   | parcels
   | book
   | look
-  | look_back(day: Text)
+  | look_yesterday
+  | look_back(day: Int?)  // It's none if the day isn't a number.
   | sleep
   | help
   | words
@@ -34,44 +35,62 @@ fn printable(line: Str) -> Text {
   printf.replace_control_chars(line.replace("\t", " ")).replace("[", "").replace("]", "")
 }
 
+data Word { text: Str, has_minus: Bool }
+
+// A hyphen parts two words, as it does on an envelope. But one that follows no word, as in
+// "look -1" and unlike "look day-1", is also noted as the minus sign of the word that it touches.
+fn split(spaced: Str) -> List<Word> {
+  var words = List<Word>()
+  for run in spaced.words() {
+    var has_minus = false
+    for text in run.split('-') {
+      if not text.is_empty() { words.push(Word { text, has_minus }) }
+      has_minus = text.is_empty()
+    }
+  }
+
+  words
+}
+
+fn Word.to_int(self) -> Int? {
+  @text.to_int().map(number => if @has_minus { -number } else { number })
+}
+
 pub fn parse(line: Str) -> Command {
   // A night can't be undone, so only the word that `help` gives for it brings one.
-  claim (result is :sleep) == (address.split_words(printable(line).cut(':').0) == ["sleep"])
+  claim (result is :sleep)
+    == (split(address.space_out(printable(line).cut(':').0)) is [word] and word.text == "sleep")
 
   safe = printable(line)
   (before_colon, after_colon) = safe.cut(':')
   message = (after_colon else "").trim()
-  words = address.split_words(before_colon)
-  match words.map(word => word[..]) {
+  spaced = address.space_out(before_colon)
+  words = split(spaced)
+  texts = words.map(word => word.text)
+  match texts {
     [] if message.is_empty() => :nothing
     ["look" | "map" | "l"] => :look
-    ["look" | "map" | "l", day] | ["look", "day", day] => :look_back(with_sign(day, before_colon))
+    ["look" | "map" | "l", "yesterday"] | ["look", "day", "yesterday"] => :look_yesterday
+    ["look" | "map" | "l", _] => :look_back(words[1].to_int())
+    ["look", "day", _] => :look_back(words[2].to_int())
     ["sleep"] => :sleep
     ["help"] => :help
     ["words"] => :words
     ["quit" | "exit"] => :quit
     ["book"] => :book
     ["parcels" | "i"] => :parcels
-    ["send", "to", ..] => :write(words[2..].join(" "), message)
-    ["send", "letter", "to", ..] => :write(words[3..].join(" "), message)
-    ["send", "a" | "the", "letter", "to", ..] => :write(words[4..].join(" "), message)
-    ["send", "the", item, "to", ..] => :send(item, words[4..].join(" "), message)
-    ["send", item, "to", ..] => :send(item, words[3..].join(" "), message)
+    ["send", "to", ..] => :write(texts[2..].join(" "), message)
+    ["send", "letter", "to", ..] => :write(texts[3..].join(" "), message)
+    ["send", "a" | "the", "letter", "to", ..] => :write(texts[4..].join(" "), message)
+    ["send", "the", item, "to", ..] => :send(item, texts[4..].join(" "), message)
+    ["send", item, "to", ..] => :send(item, texts[3..].join(" "), message)
     ["advice", item] | ["advice", "the", item] => :advice(item, message)
-    ["reply", "to", ..] => :reply(words[2..].join(" "), message)
-    ["reply", ..] => :reply(words[1..].join(" "), message)
-    ["write", "to", ..] => :write(words[2..].join(" "), message)
-    ["to" | "write", ..] => :write(words[1..].join(" "), message)
+    ["reply", "to", ..] => :reply(texts[2..].join(" "), message)
+    ["reply", ..] => :reply(texts[1..].join(" "), message)
+    ["write", "to", ..] => :write(texts[2..].join(" "), message)
+    ["to" | "write", ..] => :write(texts[1..].join(" "), message)
     ["dunno"] | ["don't" | "dont", "know"] | ["i", "don't" | "dont", "know"] => :dont_know
     ["never", "mind"] | ["nevermind" | "cancel" | "neither"] => :never_mind
-    else => :other(words.join(" "), message)
+    else => :other(texts.join(" "), message)
   }
-}
-
-// Splitting a line into words drops its hyphens, so this puts back a number's minus sign. A hyphen
-// that joins the number to a word, as in "day-1", isn't one.
-fn with_sign(word: Str, typed: Str) -> Text {
-  if word.to_int() is none { return word }
-  lead = typed.cut_text(word).0.strip_suffix("-") else return word
-  if lead.bytes.last() is some(byte) and byte.is_letter() { word } else { "-{word}" }
 }

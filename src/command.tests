@@ -34,9 +34,18 @@ test "advice" {
 }
 
 test "a hyphen is a minus sign only at the start of a number" {
-  expect parse("look -1") == :look_back("-1")
-  expect parse(each("look day-1", "look - 1", "look 1-")) == :look_back("1")
-  expect parse("look -yesterday") == :look_back("yesterday")
+  expect parse(each("look -1", "look--1", "look.-1")) == :look_back(-1)
+  expect parse(each("look day-1", "look - 1", "look 1-", "look -.1")) == :look_back(1)
+  expect parse("look -yesterday") == :look_yesterday
+  expect parse("send -1 to the widow") == :send("1", "the widow", "")
+}
+
+const pieces: List<Text> = ["sleep", "Day", "1", "-", " ", "'s", ",", ".", "é"]
+
+test "a command has the words that an envelope would" (jumble: List<u8>) {
+  line = jumble.map(n => pieces[Int(n) % pieces.size]).join("")
+  spaced = address.space_out(line)
+  expect split(spaced).map(word => "{word.text}") == address.split_words(line)
 }
 
 test "other lines" {

@@ -121,8 +121,9 @@ pub fn Game.respond(edit self, request: Command) -> List<Text> {
     :parcels => @list_parcels()
     :book => @book.lines()
     :look => @look(@day())
-    :look_back("yesterday") => @look(@day() - 1)
-    :look_back(word) => if word.to_int() is some(day) { @look(day) } else { @no_such_day() }
+    :look_yesterday => @look(@day() - 1)
+    :look_back(some(day)) => @look(day)
+    :look_back(none) => @no_such_day()
     :sleep => @sleep()
     :help => [help.commands] + @rules.help()
     :words => [help.words]
