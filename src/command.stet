@@ -7,7 +7,7 @@ pub type Command =
   | write(typed: Text, message: Text)
   | reply(name: Text, message: Text)
   | send(item: Text, typed: Text, message: Text)
-  | advice(item: Text, message: Text)  // The ordinary game takes it as any other line.
+  | advice(item: Text, words: Text, message: Text)  // The ordinary game takes it as `other`.
   | parcels
   | book
   | look
@@ -25,7 +25,7 @@ pub type Command =
 pub spec fn Command.message(self) -> Str {
   match self {
     :write(_, message) | :reply(_, message) | :send(_, _, message) | :other(_, message) => message
-    :advice(_, message) => message
+    :advice(_, _, message) => message
     else => ""
   }
 }
@@ -84,7 +84,7 @@ pub fn parse(line: Str) -> Command {
     ["send", "a" | "the", "letter", "to", ..] => :write(texts[4..].join(" "), message)
     ["send", "the", item, "to", ..] => :send(item, texts[4..].join(" "), message)
     ["send", item, "to", ..] => :send(item, texts[3..].join(" "), message)
-    ["advice", item] | ["advice", "the", item] => :advice(item, message)
+    ["advice", item] | ["advice", "the", item] => :advice(item, texts.join(" "), message)
     ["reply", "to", ..] => :reply(texts[2..].join(" "), message)
     ["reply", ..] => :reply(texts[1..].join(" "), message)
     ["write", "to", ..] => :write(texts[2..].join(" "), message)

@@ -29,8 +29,9 @@ test "square brackets and control characters aren't kept" {
   expect parse("to the widow: \u{1b}[2J") == :write("the widow", "\u{fffd}2J")
 }
 
-test "advice" {
-  for line in ["advice hat", "Advice the hat."] { expect parse(line) == :advice("hat", "") }
+test "advice keeps its words, for the ordinary game" {
+  expect parse("advice hat") == :advice("hat", "advice hat", "")
+  expect parse("Advice the hat.") == :advice("hat", "advice the hat", "")
 }
 
 test "a hyphen is a minus sign only at the start of a number" {

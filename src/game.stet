@@ -62,7 +62,7 @@ pub fn Game.respond(edit self, request: Command) -> List<Text> {
   claim if @round.deliveries.size > old @round.deliveries.size {
     @round.deliveries.last() is some(added)
       and (request.message().is_empty() or added.letter.message == request.message())
-      and if request is :other(_, _) | :advice(_, _) and (old @round.query) is some(open) {
+      and if request is :other(_, _) | :advice(_, _, _) and (old @round.query) is some(open) {
         added.letter.message == open.letter.message and added.letter.item == open.letter.item
       }
   }
@@ -116,8 +116,7 @@ pub fn Game.respond(edit self, request: Command) -> List<Text> {
     :write(typed, message) => @write(typed, message)
     :reply(name, message) => @reply_to(name, message)
     :send(item, typed, message) => @send(item, typed, message)
-    :advice(item, _) if @rules.has_advice() => @advise(item)
-    :advice(item, message) => @answer_or_write("advice {item}", message)
+    :advice(item, _, _) if @rules.has_advice() => @advise(item)
     :parcels => @list_parcels()
     :book => @book.lines()
     :look => @look(@day())
@@ -137,7 +136,7 @@ pub fn Game.respond(edit self, request: Command) -> List<Text> {
       @round.withdraw()
       postman.says("Here's your envelope back.")
     }
-    :other(words, message) => @answer_or_write(words, message)
+    :other(words, message) | :advice(_, words, message) => @answer_or_write(words, message)
   }
 
   // Postage is due on delivery, whether the line was an address or an answer.

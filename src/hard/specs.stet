@@ -39,7 +39,9 @@ spec fn Game.has_kept_accounts(self, before: Game, request: Command, lines: [Tex
       tells_of("Postage", price(added.letter.typed) + 3 * added.letter.answers, was, now, lines)
     } else {
       (now.balance == was.balance and now.spent == was.spent)
-        or (request is :advice(_, _) and tells_of("Advice", 5, was, now, lines) and now.balance > 0)
+        or (request is :advice(_, _, _)
+          and tells_of("Advice", 5, was, now, lines)
+          and now.balance > 0)
     }
   }
 }
@@ -56,7 +58,7 @@ spec fn Game.has_noted_advice(self, before: Game, request: Command) -> Bool {
     every item: Item {
       now.advised.has(item) == match request {
         :sleep => false
-        :advice(name, _) if name == item.name and now.spent != was.spent => true
+        :advice(name, _, _) if name == item.name and now.spent != was.spent => true
         else => was.advised.has(item)
       }
     }
