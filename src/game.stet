@@ -152,6 +152,9 @@ fn Game.advise(edit self, item_name: Str) -> List<Text> {
 
   // Advice changes nothing but the purse, so an open question stays open.
   claim identical(self, Game { ..old self, rules: @rules })
+  claim if (old @rules) is :hard(was) {
+    @rules is :hard(now) and (identical(now, was) or has_paid_for_advice(was, now, result))
+  }
 
   parcel = @parcel_in_hand(item_name) catch refusal { return refusal.lines }
   @rules.sell_advice(@round.today, parcel)

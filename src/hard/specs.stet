@@ -27,8 +27,8 @@ spec fn Game.is_sure_to_reach(self, parcel: Parcel, typed: Str) -> Bool {
     }
 }
 
-// The purse gains 6p a night. It pays for each parcel that's delivered, and may pay 5p for advice,
-// but never its last penny. It loses only what the last line of the response tells of.
+// The purse gains 6p a night. It pays for each parcel that's delivered, and may pay for advice. It
+// loses only what the last line of the response tells of.
 spec fn Game.has_kept_accounts(self, before: Game, request: Command, lines: [Text]) -> Bool {
   if before.rules is :hard(was) and @rules is :hard(now) {
     if request is :sleep {
@@ -39,11 +39,14 @@ spec fn Game.has_kept_accounts(self, before: Game, request: Command, lines: [Tex
       tells_of("Postage", price(added.letter.typed) + 3 * added.letter.answers, was, now, lines)
     } else {
       (now.balance == was.balance and now.spent == was.spent)
-        or (request is :advice(_, _, _)
-          and tells_of("Advice", 5, was, now, lines)
-          and now.balance > 0)
+        or (request is :advice(_, _, _) and has_paid_for_advice(was, now, lines))
     }
   }
+}
+
+// He never takes the last penny.
+spec fn has_paid_for_advice(was: Purse, now: Purse, lines: [Text]) -> Bool {
+  tells_of("Advice", 5, was, now, lines) and now.balance > 0
 }
 
 spec fn tells_of(reason: Str, pence: Int, was: Purse, now: Purse, lines: [Text]) -> Bool {
