@@ -139,6 +139,11 @@ pub fn Game.respond(edit self, request: Command) -> List<Text> {
     :other(words, message) | :advice(_, words, message) => @answer_or_write(words, message)
   }
 
+  // So far, only a night or advice has touched the purse, and neither delivers a letter.
+  prove if @round.deliveries.size > delivered_before or request is not :sleep | :advice(_, _, _) {
+    identical(@rules, old @rules)
+  }
+
   // Postage is due on delivery, whether the line was an address or an answer.
   if @round.deliveries.get(delivered_before) is some(added) {
     lines += @rules.charge_postage(added.letter)
